@@ -1,0 +1,91 @@
+// An authority's working days, and counting by them.
+import json { Json }
+import time { Date, DayNumber }
+
+pub table Weekday | number: Int {
+  monday          | 1
+  tuesday         | 2
+  wednesday       | 3
+  thursday        | 4
+  friday          | 5
+  saturday        | 6
+  sunday          | 7
+}
+
+// The holidays are complete for the days `from` to `through`. Nothing is known of other days.
+pub data Calendar { from: Date, through: Date, weekend: List<Weekday>, holidays: List<Date> }
+  where from <= through, "ends before it begins"
+
+pub Calendar is Json
+
+// Days are numbered as by `Date.day_number`.
+pub spec fn is_open(calendar: Calendar, day: Int) -> Bool {
+  date = time.date_of_epoch_day(day)
+  (every holiday in calendar.holidays { holiday != date })
+    and every closed in calendar.weekend { closed.number != time.weekday_of(date) }
+}
+
+// The number of business days from `first` to `last`, including both.
+pub spec fn open_days(calendar: Calendar, first: Int, last: Int) -> Int {
+  range_list(first, last + 1).count(day => is_open(calendar, day))
+}
+
+fn Calendar.is_business_day(self, day: DayNumber) -> Bool {
+  claim result == is_open(self, day)
+
+  date = Date.from_day_number(day)
+  not @holidays.has(date) and not @weekend.any(closed => closed.number == date.weekday())
+}
+
+// Returns the business day that's `count` of them after `start`, or before it if `count` is
+// negative. `start` itself is never counted. Returns none if that takes a day which the calendar
+// doesn't cover, since that day might be a holiday.
+pub fn Calendar.add_business_days(self, start: DayNumber, count: Int) -> DayNumber? {
+  spec low = time.epoch_day(@from)
+  spec high = time.epoch_day(@through)
+  claim if count == 0 { result == start }
+  claim if count > 0 and result is some(due) {
+    low <= start + 1 <= due <= high
+      and is_open(self, due)
+      and open_days(self, start + 1, due) == count
+  }
+
+  claim if count < 0 and result is some(due) {
+    low <= due <= start - 1 <= high
+      and is_open(self, due)
+      and open_days(self, due, start - 1) == -count
+  }
+
+  // It gives up only when the calendar doesn't reach far enough.
+  claim if count > 0 and result is none {
+    start + 1 < low or open_days(self, start + 1, high) < count
+  }
+
+  claim if count < 0 and result is none {
+    start - 1 > high or open_days(self, low, start - 1) < -count
+  }
+
+  first = @from.day_number()
+  last = @through.day_number()
+  step = count.sign()
+  var day = start, counted = 0
+  while counted != count {
+    invariant if count > 0 {
+      day >= start and counted == open_days(self, start + 1, day) and counted <= count
+    }
+
+    invariant if count < 0 {
+      day <= start and -counted == open_days(self, day, start - 1) and counted >= count
+    }
+
+    invariant if count == 0 { day == start and counted == 0 }
+    invariant day == start or first <= start + step <= last and first <= day <= last
+    invariant if counted == count and count != 0 { day != start and is_open(self, day) }
+
+    if not first <= day + step <= last { return none }
+    day += step
+    if @is_business_day(day) { counted += step }
+  }
+
+  day
+}

@@ -1,0 +1,4 @@
+// Short ways to write values in tests.
+import time { Date }
+
+pub fn date(text: Str) -> Date { Date.parse(text) else panic("{text} isn't a date") }
