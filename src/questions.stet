@@ -1,0 +1,82 @@
+// What an authority may ask about a job, and what counts as an answer.
+import json { Json }
+import time { Date }
+import ./ids { Id, Name }
+
+pub type Number = Decimal(2)
+
+// Both ends are included.
+pub data Range { min: Number, max: Number } where min <= max, "has a min above its max"
+
+pub type Choices = List<Name> where it.size > 0, "can't be empty"
+pub type Kind = yes_no | number(Range) | choice(Choices) | date
+
+pub data Question { id: Id, text: Text, kind: Kind }
+pub Question is Json
+
+pub type Answer = yes_no(Bool) | number(Number) | choice(Name) | date(Date)
+
+// Something that a rule may require of one answer.
+pub type Criterion =
+  | yes
+  | at_least(Number)
+  | at_most(Number)
+  | one_of(Choices)
+  | years_ago_at_least(Years)
+
+pub type Years = Int where it >= 1
+
+pub Criterion is Json
+
+pub fn Kind.accepts(self, answer: Answer) -> Bool {
+  match self {
+    :yes_no => answer is :yes_no(_)
+    :number(range) => answer is :number(number) and range.min <= number <= range.max
+    :choice(choices) => answer is :choice(choice) and choices.has(choice)
+    :date => answer is :date(_)
+  }
+}
+
+// Returns none unless the value is an answer of this kind. A misspelled choice has to be refused,
+// or it would rule out every duty that names the right spelling.
+pub fn Kind.read_answer(self, value: json.Node) -> Answer? {
+  answer: Answer = match self {
+    :yes_no => :yes_no(try value.as_bool())
+    :number(_) => :number(try Number.read(value.json()))
+    :choice(_) => :choice(try Name.of(try value.as_text()))
+    :date => :date(try Date.parse(try value.as_text()))
+  }
+
+  if @accepts(answer) { answer } else { none }
+}
+
+// Says how to answer.
+pub fn Kind.hint(self) -> Text {
+  match self {
+    :yes_no => "true or false"
+    :number(range) => "a number from {range.min} to {range.max}"
+    :choice(choices) => "one of {choices.map(choice => json.quote(choice)).join(", ")}"
+    :date => `a date, as "YYYY-MM-DD"`
+  }
+}
+
+// Whether it makes sense to require this of an answer of that kind.
+pub fn Criterion.suits(self, kind: Kind) -> Bool {
+  match self {
+    :yes => kind is :yes_no
+    :at_least(_) | :at_most(_) => kind is :number(_)
+    :one_of(wanted) => wanted.all(choice => kind.accepts(:choice(choice)))
+    :years_ago_at_least(_) => kind is :date
+  }
+}
+
+// Whole years are counted up to the start date, as an age is.
+pub fn Criterion.is_met_by(self, answer: Answer, start: Date) -> Bool {
+  match self {
+    :yes => answer is :yes_no(true)
+    :at_least(limit) => answer is :number(number) and number >= limit
+    :at_most(limit) => answer is :number(number) and number <= limit
+    :one_of(wanted) => answer is :choice(choice) and wanted.has(choice)
+    :years_ago_at_least(years) => answer is :date(date) and date.months_until(start) / 12 >= years
+  }
+}
