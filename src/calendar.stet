@@ -1,6 +1,15 @@
-// An authority's working days, and counting by them.
+// The days when a record is in force, and the days when an authority is open.
 import json { Json }
 import time { Date, DayNumber }
+
+// Both ends are included, and one that's missing sets no limit.
+pub data Period { from: Date? = none, through: Date? = none }
+  where not (from is some(first) and through is some(last) and last < first),
+    "ends before it begins"
+
+pub Period is Json
+
+pub fn Period.has(self, date: Date) -> Bool { (@from else date) <= date <= (@through else date) }
 
 pub table Weekday | number: Int {
   monday          | 1

@@ -53,3 +53,11 @@ test "no day outside the calendar is guessed at" {
 test "an office that never opens has no business days" {
   expect march(Weekday.all).due("2027-03-15", each(1, -1)) is none
 }
+
+test "a period includes its first and last days" {
+  period = Period { from: date("2027-03-01"), through: date("2027-03-31") }
+  expect period.has(date(each("2027-03-01", "2027-03-31")))
+  expect not period.has(date(each("2027-02-28", "2027-04-01")))
+  expect Period {}.has(date(each("0000-01-01", "9999-12-31")))
+  expect json.try_decode<Period>(`{"from": "2027-03-02", "through": "2027-03-01"}`) is none
+}
