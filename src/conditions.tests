@@ -1,6 +1,4 @@
-import ./helpers { date, id, id_set }
-
-fn asks(name: Str) -> Condition { :answer(id(name), :yes) }
+import ./helpers { asks, date, id, id_set }
 
 // The job handles food and has no night work. Nothing else is known.
 fn verdict_of(condition: Condition, definitions: [Definition] = []) -> Verdict {

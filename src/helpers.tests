@@ -1,6 +1,10 @@
 // Short ways to write values in tests.
 import time { Date }
+import ./calendar { Calendar, Period }
+import ./conditions { Condition, Definition, always }
 import ./ids { Id }
+import ./questions { Kind, Question, Range }
+import ./records { Deadline, Event, Offset, Rule, Rulebook }
 
 pub fn date(text: Str) -> Date { Date.parse(text) else panic("{text} isn't a date") }
 
@@ -10,3 +14,71 @@ pub fn id(text: Str) -> Id {
 }
 
 pub fn id_set(texts: [Str]) -> Set<Id> { Set.of(texts.map(text => id(text))) }
+
+pub const start = date("2027-03-01")  // A Monday.
+pub const expired = Period { through: date("2027-02-28") }
+
+pub fn asks(name: Str) -> Condition { :answer(id(name), :yes) }
+
+pub fn rule(
+  name: Str,
+  when: Condition = always,
+  from: Event = :start,
+  plus: Offset = :days(0),
+  replaces: [Str] = [],
+  in_force: Period = Period {},
+) -> Rule {
+  Rule {
+    id: id(name),
+    title: "Do {name}",
+    source: "Act 1",
+    in_force,
+    when,
+    due: Deadline { from, plus },
+    replaces: replaces.map(replaced => id(replaced)),
+  }
+}
+
+fn question(name: Str, kind: Kind) -> Question { Question { id: id(name), text: "{name}?", kind } }
+
+// Shares the records out between two authorities. The nation closes on Saturdays, Sundays and
+// Wednesday 3 March, and the town on Fridays, Saturdays and Tuesday 9 March.
+pub fn books(rules: [Rule], definitions: [Definition] = []) -> List<Rulebook> {
+  calendar = Calendar {
+    from: date("2027-01-01"),
+    through: date("2027-12-31"),
+    weekend: [:saturday, :sunday],
+    holidays: [date("2027-03-03")],
+  }
+
+  nation = Rulebook {
+    authority: "national",
+    name: "Nation",
+    calendar,
+    questions: [
+      question("food", :yes_no),
+      question("nights", :yes_no),
+      question("drives", :yes_no),
+      question("hours", :number(Range { min: 0, max: 168 })),
+      question("trade", :choice(["bakery", "cafe", "office"])),
+      question("born", :date),
+      question("payday", :date),
+    ],
+    definitions: definitions.filter(definition => definition.id.authority == "national"),
+    rules: rules.filter(each => each.id.authority == "national"),
+  }
+
+  town = Rulebook {
+    authority: "town",
+    name: "Town",
+    calendar: Calendar {
+      ..calendar,
+      weekend: [:friday, :saturday],
+      holidays: [date("2027-03-09")],
+    },
+    definitions: definitions.filter(definition => definition.id.authority == "town"),
+    rules: rules.filter(each => each.id.authority == "town"),
+  }
+
+  [nation, town]
+}

@@ -1,0 +1,129 @@
+// The records of all the authorities over a workplace, as they stand on one day.
+import time { Date }
+import ./conditions { Definition }
+import ./flaws { Scope, check_ownership, check_unique, in_order }
+import ./ids { Id }
+import ./questions { Question }
+import ./records { Rule, Rulebook }
+
+pub type Law {
+  pub readonly books: List<Rulebook>,
+  pub readonly questions: Map<Id, Question>,
+  // Each comes after those that it uses.
+  pub readonly definitions: List<Definition>,
+  pub readonly rules: List<Rule>,
+  // The id of every rule, in force or not, after those that replace it and the one that it counts
+  // from.
+  pub readonly steps: List<Id>,
+  replacers: Map<Id, List<Rule>>,
+}
+  claim every id, rules in @replacers {
+    every rule in rules { @rules.has(rule) and rule.replaces.has(id) }
+  }
+
+pub fn Law.on(date: Date, books: [Rulebook]) -> Law {
+  // The rules are exactly the published ones that are in force.
+  claim if succeeds {
+    every book in books {
+      every rule in book.rules {
+        if rule.in_force.has(date) { result.rules.has(rule) }
+      }
+    }
+  }
+
+  claim if succeeds {
+    every rule in result.rules {
+      rule.in_force.has(date) and any book in books { book.rules.has(rule) }
+    }
+  }
+
+  for book in books { check_ownership(book) }
+
+  published = books.flat_map(book => book.rules)
+  rules = published.filter(rule => rule.in_force.has(date))
+  definitions =
+    books.flat_map(book => book.definitions).filter(definition => definition.in_force.has(date))
+  questions = books.flat_map(book => book.questions)
+  check_unique(rules.map(rule => rule.id))
+  check_unique(definitions.map(definition => definition.id))
+  check_unique(questions.map(question => question.id))
+
+  scope = Scope {
+    questions: Map.of(questions, question => (question.id, question)),
+    terms: Set.of(definitions.map(definition => definition.id)),
+    steps: Set.of(published.map(rule => rule.id)),
+  }
+
+  for rule in rules {
+    _ = scope.check_condition(rule.id, rule.when)
+    scope.check_event(rule.id, rule.due.from)
+  }
+
+  Law {
+    books,
+    questions: scope.questions,
+    definitions: ordered_definitions(definitions, scope),
+    rules,
+    steps: ordered_steps(rules, scope),
+    replacers: index_replacers(rules),
+  }
+}
+
+// The rules in force that say they replace this one, whether or not their conditions are met.
+pub fn Law.replacers_of(self, id: Id) -> [Rule] { @replacers.get(id) else return [] }
+
+pub fn Law.issuer(self, id: Id) -> read Rulebook {
+  @books.first_where(book => book.authority == id.authority)
+    else panic("a record is its publisher's own")
+}
+
+// One version of each rule that has none in force.
+pub fn Law.rules_out_of_force(self) -> List<Rule> {
+  var seen = Set.of(@rules.map(rule => rule.id)), found = List<Rule>()
+  for book in @books {
+    for rule in book.rules {
+      if not seen.has(rule.id) { found.push(rule) }
+      seen.add(rule.id)
+    }
+  }
+
+  found
+}
+
+fn index_replacers(rules: [Rule]) -> Map<Id, List<Rule>> {
+  claim every id, found in result {
+    every rule in found { rules.has(rule) and rule.replaces.has(id) }
+  }
+
+  var index = Map<Id, List<Rule>>()
+  for rule in rules {
+    for id in rule.replaces { index.get_or_insert(id, []).push_unique(rule) }
+  }
+
+  index
+}
+
+fn ordered_definitions(definitions: [Definition], scope: Scope) -> List<Definition> {
+  var needs = List<(Id, Id)>()
+  for definition in definitions {
+    for term in scope.check_condition(definition.id, definition.means) {
+      needs.push((definition.id, term))
+    }
+  }
+
+  by_id = Map.of(definitions, definition => (definition.id, definition))
+  in_order(by_id.keys(), needs).map(id => by_id[id])
+}
+
+// This also refuses rules that replace each other, which would leave them all off.
+fn ordered_steps(rules: [Rule], scope: Scope) -> List<Id> {
+  var needs = List<(Id, Id)>()
+  for rule in rules {
+    if rule.due.from is :step(earlier) { needs.push((rule.id, earlier)) }
+    for replaced in rule.replaces {
+      if scope.steps.has(replaced) { needs.push((replaced, rule.id)) }
+    }
+  }
+
+  in_order(scope.steps.keys(), needs)
+}

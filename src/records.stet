@@ -1,0 +1,38 @@
+// What an authority publishes.
+import json { Json }
+import ./calendar { Calendar, Period }
+import ./conditions { Condition, Definition, always }
+import ./ids { Id, Name }
+import ./questions { Question }
+
+// What a deadline counts from: the start date, the day of another rule's step, or the answer to a
+// question.
+pub type Event = start | step(Id) | answer(Id)
+
+// A negative number counts backward.
+pub type Offset = days(Int) | business_days(Int)
+
+pub data Deadline { from: Event, plus: Offset = :days(0) }
+
+// One version of a duty. Other versions have the same id, and are in force on other days.
+pub data Rule {
+  id: Id,
+  title: Text,
+  source: Text,
+  in_force: Period = Period {},
+  when: Condition = always,
+  due: Deadline,
+  replaces: List<Id> = [],
+}
+
+pub data Rulebook {
+  authority: Name,
+  name: Text,
+  within: List<Name> = [],  // The larger local areas that this one lies in.
+  calendar: Calendar,
+  questions: List<Question> = [],
+  definitions: List<Definition> = [],
+  rules: List<Rule>,
+}
+
+pub Rulebook is Json
