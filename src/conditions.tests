@@ -1,9 +1,7 @@
-import ./helpers { asks, date, id, id_set }
+import ./helpers { asks, facts, id, id_set }
 
-// The job handles food and has no night work. Nothing else is known.
 fn verdict_of(condition: Condition, definitions: [Definition] = []) -> Verdict {
-  answers = Map.of_pairs([(id("food"), Answer.yes_no(true)), (id("nights"), Answer.yes_no(false))])
-  Knowledge(Facts { start: date("2027-03-01"), answers }, definitions).verdict(condition)
+  Knowledge(facts(), definitions).verdict(condition)
 }
 
 fn because(truth: Truth, names: [Str]) -> Verdict { Verdict { truth, questions: id_set(names) } }

@@ -1,9 +1,9 @@
 // Short ways to write values in tests.
 import time { Date }
 import ./calendar { Calendar, Period }
-import ./conditions { Condition, Definition, always }
+import ./conditions { Condition, Definition, Facts, always }
 import ./ids { Id }
-import ./questions { Kind, Question, Range }
+import ./questions { Answer, Kind, Question, Range }
 import ./records { Deadline, Event, Offset, Rule, Rulebook }
 
 pub fn date(text: Str) -> Date { Date.parse(text) else panic("{text} isn't a date") }
@@ -81,4 +81,12 @@ pub fn books(rules: [Rule], definitions: [Definition] = []) -> List<Rulebook> {
   }
 
   [nation, town]
+}
+
+// The job handles food and has no night work. Nothing else is known, apart from these answers.
+pub fn facts(more: [(Str, Answer)] = []) -> Facts {
+  var answers =
+    Map.of_pairs([(id("food"), Answer.yes_no(true)), (id("nights"), Answer.yes_no(false))])
+  for (name, answer) in more { answers[id(name)] = answer }
+  Facts { start, answers }
 }

@@ -17,9 +17,14 @@ pub type Law {
   pub readonly steps: List<Id>,
   replacers: Map<Id, List<Rule>>,
 }
-  claim every id, rules in @replacers {
-    every rule in rules { @rules.has(rule) and rule.replaces.has(id) }
-  }
+  claim is_index_of(@replacers, @rules)
+
+spec fn is_index_of(replacers: Map<Id, List<Rule>>, rules: [Rule]) -> Bool {
+  (every id, found in replacers { found == rules.filter(rule => rule.replaces.has(id)) })
+    and every rule in rules {
+      every id in rule.replaces { replacers.has(id) }
+    }
+}
 
 pub fn Law.on(date: Date, books: [Rulebook]) -> Law {
   // The rules are exactly the published ones that are in force.
@@ -91,13 +96,18 @@ pub fn Law.rules_out_of_force(self) -> List<Rule> {
 }
 
 fn index_replacers(rules: [Rule]) -> Map<Id, List<Rule>> {
-  claim every id, found in result {
-    every rule in found { rules.has(rule) and rule.replaces.has(id) }
-  }
+  claim is_index_of(result, rules)
 
   var index = Map<Id, List<Rule>>()
-  for rule in rules {
-    for id in rule.replaces { index.get_or_insert(id, []).push_unique(rule) }
+  replaced = rules.flat_map(rule => rule.replaces)
+  for at, id in replaced {
+    invariant every earlier in replaced[..at] { index.has(earlier) }
+
+    index[id] = rules.filter(rule => rule.replaces.has(id))
+  }
+
+  prove every rule in rules {
+    every id in rule.replaces { replaced.has(id) }
   }
 
   index
