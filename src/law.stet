@@ -6,15 +6,17 @@ import ./ids { Id }
 import ./questions { Question }
 import ./records { Rule, Rulebook }
 
+// A deadline can count from a step that has no rule in force, if another rule replaces it.
+pub data Step { id: Id, rule: Rule? }
+
 pub type Law {
   pub readonly books: List<Rulebook>,
   pub readonly questions: Map<Id, Question>,
   // Each comes after those that it uses.
   pub readonly definitions: List<Definition>,
   pub readonly rules: List<Rule>,
-  // The id of every rule, in force or not, after those that replace it and the one that it counts
-  // from.
-  pub readonly steps: List<Id>,
+  // Each comes after those that replace it, and the one that its deadline counts from.
+  pub readonly steps: List<Step>,
   replacers: Map<Id, List<Rule>>,
 }
   claim is_index_of(@replacers, @rules)
@@ -126,7 +128,7 @@ fn ordered_definitions(definitions: [Definition], scope: Scope) -> List<Definiti
 }
 
 // This also refuses rules that replace each other, which would leave them all off.
-fn ordered_steps(rules: [Rule], scope: Scope) -> List<Id> {
+fn ordered_steps(rules: [Rule], scope: Scope) -> List<Step> {
   var needs = List<(Id, Id)>()
   for rule in rules {
     if rule.due.from is :step(earlier) { needs.push((rule.id, earlier)) }
@@ -135,5 +137,6 @@ fn ordered_steps(rules: [Rule], scope: Scope) -> List<Id> {
     }
   }
 
-  in_order(scope.steps.keys(), needs)
+  by_id = Map.of(rules, rule => (rule.id, rule))
+  in_order(scope.steps.keys(), needs).map(id => Step { id, rule: by_id.get(id) })
 }

@@ -1,0 +1,53 @@
+// The employer's description of the job.
+import json { Json }
+import time { Date }
+import ./conditions { Facts }
+import ./ids { Id }
+import ./law { Law }
+import ./questions { Answer, Question }
+
+pub type Address = Text where not it.is_blank(), "can't be blank"
+
+// The file as it's written. Its answers can't be read until the questions have been fetched.
+pub data JobFile {
+  address: Address,
+  start_date: Date,
+  answers: Map<Id, json.Tree> = Map(),
+  done: Map<Id, Date> = Map(),
+}
+
+pub JobFile is Json
+
+// `done` has the day on which each finished step was done.
+pub data Job { facts: Facts, done: Map<Id, Date> = Map() }
+
+pub type Mistake =
+  | no_such_question(Id)
+  | wrong_answer(Question)
+  | no_such_step(Id)
+  | done_in_future(Id)
+
+pub fn Mistake.message(self) -> Text {
+  match self {
+    :no_such_question(id) => "there's no question {id} for this address"
+    :wrong_answer(question) => "the answer to {question.id} must be {question.kind.hint()}"
+    :no_such_step(id) => "there's no step {id} for this address"
+    :done_in_future(id) => "{id} is marked as done on a day that hasn't come yet"
+  }
+}
+
+pub fn JobFile.checked(self, law: Law, today: Date) -> Job {
+  var answers = Map<Id, Answer>()
+  for id, value in @answers {
+    question = law.questions.get(id) else fail Mistake.no_such_question(id)
+    if value is :null { continue }
+    answers[id] = question.kind.read_answer(value.root()) else fail Mistake.wrong_answer(question)
+  }
+
+  for id, day in @done {
+    if not law.steps.any(step => step.id == id) { fail Mistake.no_such_step(id) }
+    if day > today { fail Mistake.done_in_future(id) }
+  }
+
+  Job { facts: Facts { start: @start_date, answers }, done: @done }
+}
