@@ -21,6 +21,11 @@ pub JobFile is Json
 // `done` has the day on which each finished step was done.
 pub data Job { facts: Facts, done: Map<Id, Date> = Map() }
 
+pub fn Job.with_answer(take self, question: Id, answer: Answer) -> Job {
+  @facts.answers[question] = answer
+  self
+}
+
 pub type Mistake =
   | no_such_question(Id)
   | wrong_answer(Question)

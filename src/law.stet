@@ -44,6 +44,12 @@ pub fn Law.on(date: Date, books: [Rulebook]) -> Law {
     }
   }
 
+  claim if succeeds {
+    every definition in result.definitions {
+      definition.in_force.has(date) and any book in books { book.definitions.has(definition) }
+    }
+  }
+
   for book in books { check_ownership(book) }
 
   published = books.flat_map(book => book.rules)
@@ -116,6 +122,10 @@ fn index_replacers(rules: [Rule]) -> Map<Id, List<Rule>> {
 }
 
 fn ordered_definitions(definitions: [Definition], scope: Scope) -> List<Definition> {
+  claim if succeeds {
+    every definition in result { definitions.has(definition) }
+  }
+
   var needs = List<(Id, Id)>()
   for definition in definitions {
     for term in scope.check_condition(definition.id, definition.means) {

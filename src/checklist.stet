@@ -1,0 +1,56 @@
+// Every rule in force, with what it means for this job.
+import time { Date }
+import ./conditions { Knowledge, World, is_possible }
+import ./deadlines { Due, Timeline }
+import ./duties { Status, is_left_off, is_owed, is_right, status_of }
+import ./ids { Id }
+import ./job { Job }
+import ./law { Law }
+import ./records { Rule }
+
+pub data Item { rule: read Rule, status: Status, due: Due, done: Date? }
+
+pub fn assemble(law: Law, job: Job) -> List<Item> {
+  claim result.size == law.rules.size and every at, item in result { item.rule == law.rules[at] }
+  claim every item in result {
+    every world: World {
+      if is_possible(world, job.facts, law.definitions) {
+        is_right(item.status, item.rule, law, world)
+      }
+    }
+  }
+
+  // The employer never turns out to have a duty that was left off.
+  claim every item in result {
+    every world: World {
+      if is_possible(world, job.facts, law.definitions) and is_owed(item.rule, law, world) {
+        not is_left_off(item.status)
+      }
+    }
+  }
+
+  claim every item in result {
+    if item.status is :replaced(id) {
+      any other in law.rules { other.id == id and other.replaces.has(item.rule.id) }
+    }
+  }
+
+  known = Knowledge(job.facts, law.definitions)
+  timeline = Timeline(law, job, known)
+  law.rules.map(rule => Item {
+    rule,
+    status: status_of(rule, law, known),
+    due: timeline.due(rule),
+    done: job.done.get(rule.id),
+  })
+}
+
+// The questions that stand between this item and knowing whether and when to do it. An item that
+// has none is settled.
+pub fn Item.open_questions(self) -> Set<Id> {
+  var open = Set<Id>()
+  if is_left_off(@status) or @done is not none { return open }
+  if @status is :awaits(questions) { open.add_all(questions) }
+  if @due is :awaits(questions) { open.add_all(questions) }
+  open
+}
