@@ -21,9 +21,10 @@ pub JobFile is Json
 // `done` has the day on which each finished step was done.
 pub data Job { facts: Facts, done: Map<Id, Date> = Map() }
 
-pub fn Job.with_answer(take self, question: Id, answer: Answer) -> Job {
-  @facts.answers[question] = answer
-  self
+pub fn Job.with_answer(self, question: Id, answer: Answer) -> Job {
+  var answered = self
+  answered.facts.answers[question] = answer
+  answered
 }
 
 pub type Mistake =

@@ -24,7 +24,7 @@ pub type Criterion =
   | one_of(Choices)
   | years_ago_at_least(Years)
 
-pub type Years = Int where it >= 1
+pub type Years = Int where 1 <= it <= 9999  // No two dates are further apart.
 
 pub Criterion is Json
 
@@ -78,5 +78,33 @@ pub fn Criterion.is_met_by(self, answer: Answer, start: Date) -> Bool {
     :at_most(limit) => answer is :number(number) and number <= limit
     :one_of(wanted) => answer is :choice(choice) and wanted.has(choice)
     :years_ago_at_least(years) => answer is :date(date) and date.months_until(start) / 12 >= years
+  }
+}
+
+// Returns at least one answer from each group of answers that these criteria can tell apart.
+pub fn Kind.sample_answers(self, criteria: [Criterion], start: Date) -> List<Answer> {
+  var samples: List<Answer> = match self {
+    :yes_no => [:yes_no(true), :yes_no(false)]
+    :choice(choices) => choices.map(choice => Answer.choice(choice))
+    :number(range) => [:number(range.min)]
+    :date => [:date(start)]
+  }
+
+  for criterion in criteria {
+    if criterion.turning_point(start) is some(answer) and @accepts(answer) {
+      samples.push_unique(answer)
+    }
+  }
+
+  samples
+}
+
+// An answer just where the criterion's result changes, as a number rises or a date goes back.
+fn Criterion.turning_point(self, start: Date) -> Answer? {
+  match self {
+    :yes | :one_of(_) => none
+    :at_least(limit) => :number(limit)
+    :at_most(limit) => :number(try limit.checked_add(Number.units(1)))
+    :years_ago_at_least(years) => :date(try start.plus_months(-12 * years))
   }
 }
