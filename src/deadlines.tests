@@ -86,6 +86,6 @@ test "of several replacements, the earliest counts" {
 test "a date that can't be worked out isn't made up" {
   expect due_among([rule("tax", plus: :business_days(300))])
     == :undated(:outside_calendar(id("tax")))
-  expect due_among([rule("tax", plus: :days(each(Int.max_value(), Int.min_value())))])
+  expect due_among([rule("tax", plus: :days(each(3_652_424, -3_652_424)))])
     == :undated(:out_of_range)
 }

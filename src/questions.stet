@@ -16,6 +16,17 @@ pub Question is Json
 
 pub type Answer = yes_no(Bool) | number(Number) | choice(Name) | date(Date)
 
+fn number_text(number: Number) -> Text { number.text().without_trailing_zeros() }
+
+pub fn Answer.in_words(self) -> Text {
+  match self {
+    :yes_no(is_yes) => if is_yes { "yes" } else { "no" }
+    :number(number) => number_text(number)
+    :choice(choice) => choice
+    :date(date) => "{date}"
+  }
+}
+
 // Something that a rule may require of one answer.
 pub type Criterion =
   | yes
@@ -54,7 +65,7 @@ pub fn Kind.read_answer(self, value: json.Node) -> Answer? {
 pub fn Kind.hint(self) -> Text {
   match self {
     :yes_no => "true or false"
-    :number(range) => "a number from {range.min} to {range.max}"
+    :number(range) => "a number from {number_text(range.min)} to {number_text(range.max)}"
     :choice(choices) => "one of {choices.map(choice => json.quote(choice)).join(", ")}"
     :date => `a date, as "YYYY-MM-DD"`
   }

@@ -9,8 +9,9 @@ import ./questions { Question }
 // question.
 pub type Event = start | step(Id) | answer(Id)
 
-// A negative number counts backward.
-pub type Offset = days(Int) | business_days(Int)
+// A negative number counts backward. No two dates are further apart than this.
+pub type DayCount = Int where -3_652_424 <= it <= 3_652_424
+pub type Offset = days(DayCount) | business_days(DayCount)
 
 pub data Deadline { from: Event, plus: Offset = :days(0) }
 
@@ -36,3 +37,12 @@ pub data Rulebook {
 }
 
 pub Rulebook is Json
+
+pub Deadline is Json
+
+test "a count of days that could never give a date is refused" {
+  count = each(3_652_425, Int.max_value(), Int.min_value())
+  expect json.try_decode<Deadline>("\{\"from\": \"start\", \"plus\": \{\"days\": {count}\}\}")
+    is none
+  expect json.try_decode<Deadline>(`{"from": "start", "plus": {"days": -5}}`) is not none
+}
