@@ -1,0 +1,77 @@
+// The two government services. API.md describes them.
+import error
+import json { Json }
+import settings
+import tasks
+import web
+import ./ids { Name }
+import ./records { Rulebook }
+
+pub type Services { national: web.Client, local: web.Client }
+
+pub type FetchError = unknown_address | unavailable(what: Text, reason: Text)
+
+data Coverage is Json { areas: List<Name> }
+
+pub fn Services.from_env() -> Services {
+  national_url = settings.url("NATIONAL_URL") else fail error.bad_request("NATIONAL_URL isn't set")
+  local_url = settings.url("LOCAL_URL") else fail error.bad_request("LOCAL_URL isn't set")
+  Services { national: client_for(national_url), local: client_for(local_url) }
+}
+
+// Every call only reads, so it's safe to repeat even after a 500.
+fn client_for(url: Url) -> web.Client {
+  retry = web.Retry { max_attempts: 3, statuses: [429, 500, 502, 503, 504] }
+  web.Client { site: web.site(url), retry }
+}
+
+// The national rulebook, and then that of each area that covers the address.
+pub fn Services.rulebooks(self, address: Str) -> List<Rulebook> {
+  (national_book, local_books) = tasks.all(
+    () => fetch_rulebook(@national, "/rulebook", ids.national),
+    () => @local_rulebooks(address),
+  )
+  [national_book] + local_books
+}
+
+// Starts from the areas that the service names, and goes outward. Several may lie in the same one.
+fn Services.local_rulebooks(self, address: Str) -> List<Rulebook> {
+  coverage = get<Coverage>(@local, "/areas?address={address}", "the workplace's areas")
+    else fail FetchError.unknown_address
+
+  var areas = Set.of(coverage.areas).keys(), books = List<Rulebook>()
+  while books.size < areas.size {
+    area = areas[books.size]
+    if area == ids.national {
+      fail FetchError.unavailable("the local rules", "a local area can't be called {area}")
+    }
+
+    book = fetch_rulebook(@local, "/areas/{area}/rulebook", area)
+    for outer in book.within { areas.push_unique(outer) }
+    books.push(book)
+  }
+
+  books
+}
+
+fn fetch_rulebook(service: web.Client, path: Url, authority: Name) -> Rulebook {
+  what = "the {authority} rules"
+  book =
+    get<Rulebook>(service, path, what) else fail FetchError.unavailable(what, "they weren't found")
+  if book.authority != authority {
+    fail FetchError.unavailable(what, "the {book.authority} rules came instead")
+  }
+
+  book
+}
+
+// Returns none for a 404. An unknown field is refused, because it may be a misspelled or a new one
+// that changes what a rule means.
+fn get<T: Json + Owned>(service: web.Client, path: Url, what: Str) -> T? {
+  reply = service.get_json<json.RawJson>(path) catch e {
+    if e.cause is :missing { return none }
+    fail FetchError.unavailable(what, e.operator_message())
+  }
+
+  json.decode_strict<T>(reply.text()) catch e { fail FetchError.unavailable(what, "{e}") }
+}
