@@ -82,16 +82,18 @@ const checklist = """
 
   TO DO (2)
   [ ] Fri 2027-02-26  Do register
-      OVERDUE. It was due 1 business day before the start date.
+      Due 1 business day before the start date.
+      OVERDUE.
       Source: Nation, Act 1 (national/register)
   [ ] Sun 2027-02-28  Do town/poster
-      OVERDUE. It was due 1 business day after "Do register".
-      This comes sooner if you do "Do register" before its last day.
+      Due 1 business day after "Do register".
+      This date has passed.
+      This moves unless you do "Do register" on its due date.
       Source: Town, Act 1 (town/poster)
 
   MAY APPLY, AWAITING AN ANSWER (1)
   [?] Mon 2027-03-01  Do licence
-      Due on the same day as the start date.
+      Due on the start date.
       Needs an answer: drives?
       Source: Nation, Act 1 (national/licence)
 

@@ -70,14 +70,19 @@ fn Page.entry(self, item: Item) -> Entry {
   if item.done is some(day) { return @listed(rule, :done, day, []) }
 
   date: Date? = if item.due is :on(day, _) { day } else { none }
-  is_late = date is some(day) and day < @today
-  var notes: List<Text> = [
-    "{if is_late { "OVERDUE. It was due" } else { "Due" }} {@deadline(rule.due)}.",
-  ]
+  var notes: List<Text> = ["Due {@deadline(rule.due)}."]
+  if lateness(item, @today) is some(warning) { notes.push(warning) }
   if @caveat(item.due) is some(caveat) { notes.push(caveat) }
   for id in item.open_questions() { notes.push("Needs an answer: {@law.questions[id].text}") }
 
   @listed(rule, section, date, notes)
+}
+
+// An employer isn't surely late while the duty may not apply, or its date may still move.
+fn lateness(item: Item, today: Date) -> Text? {
+  :on(date, assuming) = item.due else return none
+  if date >= today { return none }
+  if item.status is :applies and assuming is none { "OVERDUE." } else { "This date has passed." }
 }
 
 fn Page.listed(self, rule: Rule, section: Section, date: Date?, notes: [Text]) -> Entry {
@@ -115,14 +120,17 @@ fn Page.deadline(self, deadline: Deadline) -> Text {
     :business_days(days) => (days, "business day")
   }
 
-  if count == 0 { return "on the same day as {event}" }
+  if count == 0 {
+    return if deadline.from is :step(_) { "on the same day as {event}" } else { "on {event}" }
+  }
+
   "{count.abs().with_noun(unit)} {if count < 0 { "before" } else { "after" }} {event}"
 }
 
 fn Page.caveat(self, due: Due) -> Text? {
   match due {
     :on(_, none) | :awaits(_) => none
-    :on(_, some(step)) => "This comes sooner if you do {@title(step)} before its last day."
+    :on(_, some(step)) => "This moves unless you do {@title(step)} on its due date."
     :undated(:step_not_required(step)) =>
       "You don't have to do {@title(step)}, so ask the authority for a date."
     :undated(:outside_calendar(rule)) =>

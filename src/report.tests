@@ -41,12 +41,21 @@ test "items are grouped, and in order of date with the undated ones last" {
 test "a duty is overdue from the day after its deadline" {
   expect not page_of([rule("tax")]).contains("OVERDUE")
   expect page_of([rule("tax", plus: :days(-1))])
-    .contains("OVERDUE. It was due 1 day before the start date.")
+    .contains("Due 1 day before the start date.\n    OVERDUE.\n")
+}
+
+test "a duty that may not apply, or whose clock hasn't started, isn't called overdue" {
+  unsure = each(
+    rule("a", asks("drives"), plus: :days(-1)),
+    rule("a", from: :step(id("b")), plus: :days(-1)),
+  )
+  page = page_of([unsure, rule("b")])
+  expect page.contains("This date has passed.") and not page.contains("OVERDUE")
 }
 
 test "a date that may move, or is missing, is explained" {
   report = rule("report", from: :step(id("tax")))
-  expect page_of([report, rule("tax")]).contains(`sooner if you do "Do tax" before its last day`)
+  expect page_of([report, rule("tax")]).contains(`moves unless you do "Do tax" on its due date`)
   expect page_of([report, rule("tax", in_force: expired)]).contains(`don't have to do "Do tax"`)
   expect page_of([rule("town/tax", plus: :business_days(400))])
     .contains("Town hasn't listed its holidays")
