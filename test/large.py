@@ -1,0 +1,63 @@
+#!/usr/bin/env python3
+# Runs the built program, $PROGRAM, on far more rules than a workplace would have, and checks a long
+# chain of deadlines against Python's calendar. An argument sets the number of rules.
+import datetime
+import json
+import os
+import pathlib
+import random
+import subprocess
+import sys
+
+sys.path.insert(0, str(pathlib.Path(__file__).resolve().parent.parent / "demo"))
+import services
+
+RULE_COUNT = int(sys.argv[1]) if len(sys.argv) > 1 else 2000
+QUESTION_COUNT = RULE_COUNT // 10
+WEEKDAYS = ["monday", "tuesday", "wednesday", "thursday", "friday", "saturday", "sunday"]
+START = datetime.date(2027, 3, 1)
+random.seed(1)
+
+
+def empty_rulebook(authority):
+    holidays = [str(START + datetime.timedelta(random.randint(-400, 400))) for _ in range(40)]
+    calendar = {"from": "2000-01-01", "through": "2099-12-31", "weekend": random.sample(WEEKDAYS, 2), "holidays": holidays}
+    return {"authority": authority, "name": authority, "calendar": calendar, "definitions": [], "rules": []}
+
+
+def add_business_days(calendar, day, count):
+    for _ in range(abs(count)):
+        step = datetime.timedelta(1 if count > 0 else -1)
+        day += step
+        while WEEKDAYS[day.weekday()] in calendar["weekend"] or str(day) in calendar["holidays"]:
+            day += step
+    return day
+
+
+areas = [f"area-{number}" for number in range(9)]
+books = [empty_rulebook(authority) for authority in ["national"] + areas]
+books[0]["questions"] = [
+    {"id": f"national/q{number}", "text": f"Q{number}?", "kind": {"number": {"min": 0, "max": 100}}}
+    for number in range(QUESTION_COUNT)
+]
+
+# Each link of the chain applies, and has a rule beside it that waits for an answer.
+expected, event, day = [], "start", START
+for number in range(RULE_COUNT // 2):
+    book, count = random.choice(books), random.randint(-10, 10)
+    link, term, extra = (f"{book['authority']}/{name}-{number}" for name in ["link", "term", "extra"])
+    due = {"from": event, "plus": {"business_days": count}}
+    means = {"answer": [f"national/q{number % QUESTION_COUNT}", {"at_least": random.randint(1, 100)}]}
+    book["definitions"].append({"id": term, "means": means})
+    book["rules"].append({"id": link, "title": link, "source": "Act", "due": due})
+    book["rules"].append({"id": extra, "title": extra, "source": "Act", "due": due, "when": {"term": term}})
+
+    event, day = {"step": link}, add_business_days(book["calendar"], day, count)
+    expected += [f"[ ] {day:%a %F}  {link}", f"[?] {day:%a %F}  {extra}"]
+
+with services.serving({"Here": areas}, books) as environment:
+    job = json.dumps({"address": "Here", "start_date": str(START)})
+    page = subprocess.check_output([os.environ["PROGRAM"], "-"], input=job, env=environment, text=True, timeout=120)
+
+assert sorted(line for line in page.splitlines() if line.startswith("[")) == sorted(expected)
+assert page.count("Settles 5 of the 5 items") == QUESTION_COUNT
