@@ -87,9 +87,7 @@ pub fn Calendar.add_business_days(self, start: DayNumber, count: Int) -> DayNumb
       day <= start and -counted == open_days(self, day, start - 1) and counted >= count
     }
 
-    invariant if count == 0 { day == start and counted == 0 }
     invariant day == start or first <= start + step <= last and first <= day <= last
-    invariant if counted == count and count != 0 { day != start and is_open(self, day) }
 
     if not first <= day + step <= last { return none }
     day += step

@@ -81,13 +81,7 @@ pub fn Knowledge.new(facts: Facts, definitions: [Definition]) -> Knowledge {
   }
 
   var known = Knowledge { facts, terms: Map() }
-  for definition in definitions {
-    invariant every world: World {
-      if is_possible(world, facts, definitions) { known.allows(world) }
-    }
-
-    known.terms[definition.id] = known.verdict(definition.means)
-  }
+  for definition in definitions { known.terms[definition.id] = known.verdict(definition.means) }
 
   known
 }

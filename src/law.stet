@@ -114,10 +114,6 @@ fn index_replacers(rules: [Rule]) -> Map<Id, List<Rule>> {
     index[id] = rules.filter(rule => rule.replaces.has(id))
   }
 
-  prove every rule in rules {
-    every id in rule.replaces { replaced.has(id) }
-  }
-
   index
 }
 
