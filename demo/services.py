@@ -24,6 +24,11 @@ def serving(addresses=ADDRESSES, rulebooks=RULEBOOKS):
     books["/national/rulebook"] = books.pop("/local/areas/national/rulebook")
 
     class Handler(http.server.BaseHTTPRequestHandler):
+        def handle(self):
+            # When one service fails, the program hangs up on the other.
+            with contextlib.suppress(ConnectionError):
+                super().handle()
+
         def do_GET(self):
             url = urllib.parse.urlsplit(self.path)
             address = dict(urllib.parse.parse_qsl(url.query)).get("address")

@@ -39,7 +39,7 @@ fn read_job(file: cli.FileOrDash) -> JobFile {
 
 fn local_date() -> Date {
   here = zone.local(system.time_zone()) catch e {
-    fail failure(:bad_setting, "{e}, so pass --today")
+    fail failure(:bad_setting, "can't tell the date without --today: {e}")
   }
 
   here.to_local(Clock.now()).date

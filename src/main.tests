@@ -190,7 +190,7 @@ test "mistakes in the job are explained" {
     expect_refusal(
       run_command("-", input: job_json(`{"national/hours": 200}`)),
       1,
-      "national/hours must be a number from 0 to 168",
+      "national/hours must be a number from 0 to 168, to 2 decimals",
     )
   })
 }

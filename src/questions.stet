@@ -65,7 +65,8 @@ pub fn Kind.read_answer(self, value: json.Node) -> Answer? {
 pub fn Kind.hint(self) -> Text {
   match self {
     :yes_no => "true or false"
-    :number(range) => "a number from {number_text(range.min)} to {number_text(range.max)}"
+    :number(range) =>
+      "a number from {number_text(range.min)} to {number_text(range.max)}, to 2 decimals"
     :choice(choices) => "one of {choices.map(choice => json.quote(choice)).join(", ")}"
     :date => `a date, as "YYYY-MM-DD"`
   }
