@@ -1,7 +1,7 @@
 # Notes
 
 ## Open questions
-- SPEC.md gives no API for the two services, so this program defines one. Is there another that it
+- SPEC.md gives no API for the two services, so API.md defines one. Is there another that it
   has to match?
 - How many items a question settles depends on its answer. Questions are ranked by the most that
   one answer would settle. Should the number that's settled whatever the answer come first?
@@ -18,3 +18,26 @@
 5. A deadline that depends on another step counts from that step, or from the one that replaces it.
 6. The first question that I'm asked is the one that could settle the most items.
 7. If some of the rules can't be fetched or understood, I get an error and never a shorter checklist.
+
+## Other rules
+- A rule that only might be replaced stays on the checklist, awaiting an answer.
+- Any authority's rule may replace any other. Naming a rule that wasn't fetched has no effect.
+- If C replaces B and B replaces A, then A is replaced only when B's own condition is met.
+- Each part of a condition is judged alone, so "x or not x" waits for x.
+- A duty is listed with no date, and the reason, if it counts from a step that isn't required or
+  over days that its issuer's calendar doesn't cover.
+- A deadline counts from the day that its step was done, even if that step is left off. Otherwise,
+  if several rules replace the step, it counts from the earliest of them.
+- A count of business days never includes the day that it starts from. A deadline in plain days, or
+  of zero business days, isn't moved off a closed day.
+- Someone born on 29 February is a year older on 1 March in other years.
+- A duty is OVERDUE only if it surely applies and its date can't move. Other past dates are noted.
+- An item is settled once it's left off or done, or it applies and its date needs no more answers.
+- Tied questions go by how many items they surely settle, then by how many wait for them, and then
+  in the order that they were published.
+- A null answer is no answer. An answer or a finished step that the fetched records don't know is
+  refused, and so is a step that's done after today.
+- Records in force are refused if they overlap, refer to something that's missing, or form a circle
+  of definitions, replacements or deadlines, even one that this job wouldn't reach.
+- A call is tried three times, for 10 seconds each. Redirects aren't followed, and a reply may be up
+  to 16 MiB, as the HTTP library has it.

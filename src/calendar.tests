@@ -27,6 +27,13 @@ test "only the listed weekend is skipped" {
   expect march([]).due("2027-03-05", 1) == "2027-03-06"
 }
 
+test "each name in a weekend closes that day of the week" {
+  names = ["monday", "tuesday", "wednesday", "thursday", "friday", "saturday", "sunday"]
+  at = each(0..7)
+  calendar = march([Weekday.from_name(names[at]) else panic("that's a weekday")])
+  expect calendar.due("2027-03-{14 + at}", 1) == "2027-03-{16 + at}"
+}
+
 test "a holiday that's repeated, out of order or on a weekend is skipped once" {
   calendar = march([:saturday, :sunday], ["2027-03-08", "2027-03-06", "2027-03-08"])
   expect calendar.due("2027-03-05", 1) == "2027-03-09"

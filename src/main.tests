@@ -126,6 +126,18 @@ test "whatever fails, there's the whole checklist or none" {
   })
 }
 
+test "flaky services give the whole checklist, or exit code 3" {
+  with_services(() => {
+    for service in ["national", "local"] { set_peer(service, :flaky(50)) }
+    result = simulate(only: [], () => run_command("job --today 2027-03-01"))
+    if result.exit_code == 0 {
+      expect result.stdout == checklist
+    } else {
+      expect_refusal(result, 3, "can't get")
+    }
+  })
+}
+
 test "a service that keeps failing is tried three times" {
   with_services(() => {
     set_peer("national", :status(each(500, 503)))
