@@ -9,7 +9,17 @@ pub data Period { from: Date? = none, through: Date? = none }
 
 pub Period is Json
 
-pub fn Period.has(self, date: Date) -> Bool { (@from else date) <= date <= (@through else date) }
+pub spec fn is_during(date: Date, period: Period) -> Bool {
+  day = time.epoch_day(date)
+  not (period.from is some(first) and day < time.epoch_day(first))
+    and not (period.through is some(last) and day > time.epoch_day(last))
+}
+
+pub fn Period.has(self, date: Date) -> Bool {
+  claim result == is_during(date, self)
+
+  (@from else date) <= date <= (@through else date)
+}
 
 pub table Weekday | number: Int {
   monday          | 1
@@ -21,6 +31,19 @@ pub table Weekday | number: Int {
   sunday          | 7
 }
 
+// 1 January 1970, which is day 0, was a Thursday.
+spec fn weekday_on(day: Int) -> Weekday {
+  match day.floor_mod(7) {
+    0 => :thursday
+    1 => :friday
+    2 => :saturday
+    3 => :sunday
+    4 => :monday
+    5 => :tuesday
+    else => :wednesday
+  }
+}
+
 // The holidays are complete for the days `from` to `through`. Nothing is known of other days.
 pub data Calendar { from: Date, through: Date, weekend: List<Weekday>, holidays: List<Date> }
   where from <= through, "ends before it begins"
@@ -29,9 +52,8 @@ pub Calendar is Json
 
 // Days are numbered as by `Date.day_number`.
 pub spec fn is_open(calendar: Calendar, day: Int) -> Bool {
-  date = time.date_of_epoch_day(day)
-  (every holiday in calendar.holidays { holiday != date })
-    and every closed in calendar.weekend { closed.number != time.weekday_of(date) }
+  (every holiday in calendar.holidays { time.epoch_day(holiday) != day })
+    and every closed in calendar.weekend { closed != weekday_on(day) }
 }
 
 // The number of business days from `first` to `last`, including both.

@@ -3,7 +3,7 @@ import json { Json }
 import time { Date }
 import ./calendar { Period }
 import ./ids { Id }
-import ./questions { Answer, Criterion }
+import ./questions { Answer, Criterion, meets }
 
 pub type Condition =
   | all(List<Condition>)
@@ -40,7 +40,7 @@ pub spec fn holds(condition: Condition, world: World) -> Bool {
     :negation(inner) => not holds(inner, world)
     :term(id) => world.terms.has(id)
     :answer(id, criterion) =>
-      world.answers.get(id) is some(answer) and criterion.is_met_by(answer, world.start)
+      world.answers.get(id) is some(answer) and meets(answer, criterion, world.start)
   }
 }
 

@@ -1,5 +1,6 @@
 // The records of all the authorities over a workplace, as they stand on one day.
 import time { Date }
+import ./calendar { is_during }
 import ./conditions { Definition }
 import ./flaws { Scope, check_ownership, check_unique, in_order }
 import ./ids { Id }
@@ -33,20 +34,21 @@ pub fn Law.on(date: Date, books: [Rulebook]) -> Law {
   claim if succeeds {
     every book in books {
       every rule in book.rules {
-        if rule.in_force.has(date) { result.rules.has(rule) }
+        if is_during(date, rule.in_force) { result.rules.has(rule) }
       }
     }
   }
 
   claim if succeeds {
     every rule in result.rules {
-      rule.in_force.has(date) and any book in books { book.rules.has(rule) }
+      is_during(date, rule.in_force) and any book in books { book.rules.has(rule) }
     }
   }
 
   claim if succeeds {
     every definition in result.definitions {
-      definition.in_force.has(date) and any book in books { book.definitions.has(definition) }
+      is_during(date, definition.in_force)
+        and any book in books { book.definitions.has(definition) }
     }
   }
 

@@ -82,8 +82,31 @@ pub fn Criterion.suits(self, kind: Kind) -> Bool {
   }
 }
 
+// How old someone is on a day. One who was born on 29 February is a year older on 1 March.
+pub spec fn age(born: Date, day: Date) -> Int {
+  is_before_birthday = day.month < born.month or day.month == born.month and day.day < born.day
+  day.year - born.year - if is_before_birthday { 1 } else { 0 }
+}
+
+// What the criteria mean. The claims use this and not `is_met_by`, so that they'd notice a slip
+// there.
+pub spec fn meets(answer: Answer, criterion: Criterion, start: Date) -> Bool {
+  match answer {
+    :yes_no(is_yes) => criterion is :yes and is_yes
+    :number(number) => match criterion {
+      :at_least(lowest) => number.units >= lowest.units
+      :at_most(highest) => number.units <= highest.units
+      else => false
+    }
+    :choice(choice) => criterion is :one_of(wanted) and any each in wanted { each == choice }
+    :date(date) => criterion is :years_ago_at_least(years) and age(date, start) >= years
+  }
+}
+
 // Whole years are counted up to the start date, as an age is.
 pub fn Criterion.is_met_by(self, answer: Answer, start: Date) -> Bool {
+  claim result == meets(answer, self, start)
+
   match self {
     :yes => answer is :yes_no(true)
     :at_least(limit) => answer is :number(number) and number >= limit
