@@ -2,7 +2,7 @@
 import time { Date }
 import ./conditions { Knowledge, World, is_possible }
 import ./deadlines { Due, Timeline }
-import ./duties { Status, is_left_off, is_owed, is_right, status_of }
+import ./duties { Status, is_left_off, is_owed, is_right, is_status_of, status_of }
 import ./ids { Id }
 import ./job { Job }
 import ./law { Law }
@@ -19,6 +19,8 @@ pub fn assemble(law: Law, job: Job) -> List<Item> {
       }
     }
   }
+
+  claim every item in result { is_status_of(item.status, item.rule, law, job.facts) }
 
   // The employer never turns out to have a duty that was left off.
   claim every item in result {

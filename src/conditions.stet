@@ -64,10 +64,135 @@ pub spec fn agrees(truth: Truth, actual: Bool) -> Bool {
   }
 }
 
+// ## What can be said while some questions are open
+
+// This only shows that the recursions below end.
+pub spec fn part_count(condition: Condition) -> Int {
+  claim result >= 1
+
+  match condition {
+    :all(parts) | :any(parts) => 1 + parts.sum(part => part_count(part))
+    :negation(inner) => 1 + part_count(inner)
+    :term(_) | :answer(_, _) => 1
+  }
+}
+
+// Each part is judged alone. A term has the meaning that `definitions` gives it, and that may use
+// only the definitions before its own.
+pub spec fn truth_of(condition: Condition, facts: Facts, definitions: [Definition]) -> Truth {
+  decreases (definitions.size, part_count(condition))
+
+  match condition {
+    :all(parts) => {
+      if any part in parts { truth_of(part, facts, definitions) == :no } { return :no }
+      if any part in parts { truth_of(part, facts, definitions) == :unknown } { return :unknown }
+      :yes
+    }
+    :any(parts) => {
+      if any part in parts { truth_of(part, facts, definitions) == :yes } { return :yes }
+      if any part in parts { truth_of(part, facts, definitions) == :unknown } { return :unknown }
+      :no
+    }
+    :negation(inner) => match truth_of(inner, facts, definitions) {
+      :yes => :no
+      :no => :yes
+      :unknown => :unknown
+    }
+    :term(id) => {
+      last = definitions.last() else return :no  // The code panics at a term that isn't defined.
+      earlier = definitions[..definitions.size - 1]
+      truth_of(if last.id == id { last.means } else { condition }, facts, earlier)
+    }
+    :answer(id, criterion) => {
+      answer = facts.answers.get(id) else return :unknown
+      if meets(answer, criterion, facts.start) { :yes } else { :no }
+    }
+  }
+}
+
+// The question is a reason for the condition's truth: its answer decided it, or its lack of one
+// leaves it unknown.
+pub spec fn rests_on(
+  condition: Condition,
+  question: Id,
+  facts: Facts,
+  definitions: [Definition],
+) -> Bool {
+  decreases (definitions.size, part_count(condition))
+
+  match condition {
+    :all(parts) | :any(parts) => any part in parts {
+      truth_of(part, facts, definitions) == truth_of(condition, facts, definitions)
+        and rests_on(part, question, facts, definitions)
+    }
+    :negation(inner) => rests_on(inner, question, facts, definitions)
+    :term(id) => {
+      last = definitions.last() else return false
+      earlier = definitions[..definitions.size - 1]
+      rests_on(if last.id == id { last.means } else { condition }, question, facts, earlier)
+    }
+    :answer(id, _) => id == question
+  }
+}
+
+pub spec fn is_verdict_on(
+  verdict: Verdict,
+  condition: Condition,
+  facts: Facts,
+  definitions: [Definition],
+) -> Bool {
+  verdict.truth == truth_of(condition, facts, definitions)
+    and (every question: Id {
+      verdict.questions.has(question) == rests_on(condition, question, facts, definitions)
+    })
+}
+
+// A condition waits only for questions that have no answer, and is decided only by those that do.
+pub proof fn reasons_are_real(
+  condition: Condition,
+  question: Id,
+  facts: Facts,
+  definitions: [Definition],
+) {
+  decreases (definitions.size, part_count(condition))
+  claim if rests_on(condition, question, facts, definitions) {
+    facts.answers.has(question) == (truth_of(condition, facts, definitions) != :unknown)
+  }
+
+  if condition is :all(parts) | :any(parts) {
+    prove every part in parts {
+      if rests_on(part, question, facts, definitions) {
+        facts.answers.has(question) == (truth_of(part, facts, definitions) != :unknown)
+      }
+    } by {
+      reasons_are_real(part, question, facts, definitions)
+    }
+  }
+
+  if condition is :negation(inner) { reasons_are_real(inner, question, facts, definitions) }
+  if condition is :term(id) and definitions.last() is some(last) {
+    earlier = definitions[..definitions.size - 1]
+    reasons_are_real(if last.id == id { last.means } else { condition }, question, facts, earlier)
+  }
+}
+
+// No condition is unknown with nothing to wait for.
+pub proof fn unknown_has_a_reason(condition: Condition, facts: Facts, definitions: [Definition]) {
+  decreases (definitions.size, part_count(condition))
+  claim if truth_of(condition, facts, definitions) == :unknown {
+    any question: Id { rests_on(condition, question, facts, definitions) }
+  }
+}
+
 // ## Working them out
 
 // The facts, and what follows from them for each defined term.
-pub type Knowledge { facts: Facts, terms: Map<Id, Verdict> }
+pub type Knowledge {
+  pub readonly facts: Facts,
+  pub readonly definitions: ProofOnly<List<Definition>>,
+  terms: Map<Id, Verdict>,
+}
+  claim every id, verdict in @terms { is_verdict_on(verdict, :term(id), @facts, @definitions) }
 
 pub spec fn Knowledge.allows(self, world: World) -> Bool {
   has_facts(world, @facts)
@@ -80,21 +205,48 @@ pub fn Knowledge.new(facts: Facts, definitions: [Definition]) -> Knowledge {
     if is_possible(world, facts, definitions) { result.allows(world) }
   }
 
-  var known = Knowledge { facts, terms: Map() }
-  for definition in definitions { known.terms[definition.id] = known.verdict(definition.means) }
+  claim identical(result.facts, facts) and identical(result.definitions, definitions)
+
+  var known = Knowledge { facts, definitions: proof_only([]), terms: Map() }
+  for at, definition in definitions {
+    invariant identical(known.facts, facts) and identical(known.definitions, definitions[..at])
+
+    known.define(definition)
+  }
 
   known
 }
 
+fn Knowledge.define(edit self, definition: Definition) {
+  @terms[definition.id] = @verdict(definition.means)
+  @definitions = proof_only(@definitions + [definition])
+}
+
 pub fn Knowledge.verdict(self, condition: Condition) -> Verdict {
+  claim result.truth == truth_of(condition, @facts, @definitions) by {
+    unfold truth_of(condition, @facts, @definitions)
+  }
+
+  claim every question: Id {
+    result.questions.has(question) == rests_on(condition, question, @facts, @definitions)
+  }
+
   // A yes or a no is right however the open questions are answered.
   claim every world: World {
     if @allows(world) { agrees(result.truth, holds(condition, world)) }
   }
 
   match condition {
-    :all(parts) => combine(parts.map(part => @verdict(part)), decisive: :no)
-    :any(parts) => combine(parts.map(part => @verdict(part)), decisive: :yes)
+    :all(parts) | :any(parts) => {
+      verdicts = parts.map(part => @verdict(part))
+      prove every at, part in parts { verdicts[at].truth == truth_of(part, @facts, @definitions) }
+      prove every truth: Truth {
+        (any verdict in verdicts { verdict.truth == truth })
+          == any part in parts { truth_of(part, @facts, @definitions) == truth }
+      }
+
+      combine(verdicts, decisive: if condition is :all(_) { :no } else { :yes })
+    }
     :negation(inner) => {
       verdict = @verdict(inner)
       Verdict { ..verdict, truth: opposite(verdict.truth) }
@@ -120,6 +272,11 @@ table opposite(truth: Truth) -> Truth {
 
 // One part with the decisive truth settles the whole, whatever the other parts are.
 fn combine(parts: [Verdict], decisive: Truth) -> Verdict {
+  claim every question: Id {
+    result.questions.has(question)
+      == any part in parts { part.truth == result.truth and part.questions.has(question) }
+  }
+
   truth = if parts.any(part => part.truth == decisive) {
     decisive
   } else if parts.any(part => part.truth == :unknown) {
@@ -133,6 +290,11 @@ fn combine(parts: [Verdict], decisive: Truth) -> Verdict {
 
 // The questions of all the verdicts that have this truth.
 pub fn questions_behind(verdicts: [Verdict], truth: Truth) -> Set<Id> {
+  claim every question: Id {
+    result.has(question)
+      == any verdict in verdicts { verdict.truth == truth and verdict.questions.has(question) }
+  }
+
   var found = Set<Id>()
   for verdict in verdicts {
     if verdict.truth == truth { found.add_all(verdict.questions) }
