@@ -25,8 +25,33 @@ fn client_for(url: Url) -> web.Client {
   web.Client { site: web.site(url), retry }
 }
 
+spec fn has_all_of(books: [Rulebook], areas: [Name]) -> Bool {
+  every area in areas {
+    any book in books { book.authority == area }
+  }
+}
+
+// No area that covers the address is missing, nor any that one of them lies in.
+spec fn is_complete(local_books: [Rulebook], areas: [Name]) -> Bool {
+  has_all_of(local_books, areas)
+    and every book in local_books { has_all_of(local_books, book.within) }
+}
+
 // The national rulebook, and then that of each area that covers the address.
 pub fn Services.rulebooks(self, address: Str) -> List<Rulebook> {
+  claim if succeeds { result.size > 0 and result[0].authority == ids.national }
+  claim if succeeds { result.all_distinct(book => book.authority) }
+  claim if succeeds {
+    any get<Coverage> returned some(coverage) { is_complete(result[1..], coverage.areas) }
+  }
+
+  // Each rulebook is just as a service sent it.
+  claim if succeeds {
+    every book in result {
+      any get<Rulebook> returned some(sent) { identical(sent, book) }
+    }
+  }
+
   (national_book, local_books) = tasks.all(
     () => fetch_rulebook(@national, "/rulebook", ids.national),
     () => @local_rulebooks(address),
@@ -36,11 +61,40 @@ pub fn Services.rulebooks(self, address: Str) -> List<Rulebook> {
 
 // Starts from the areas that the service names, and goes outward. Several may lie in the same one.
 fn Services.local_rulebooks(self, address: Str) -> List<Rulebook> {
+  claim if succeeds { result.all_distinct(book => book.authority) }
+  claim if succeeds {
+    every book in result { book.authority != ids.national }
+  }
+
+  claim if succeeds {
+    any get<Coverage> returned some(coverage) { is_complete(result, coverage.areas) }
+  }
+
+  claim if succeeds {
+    every book in result {
+      any get<Rulebook> returned some(sent) { identical(sent, book) }
+    }
+  }
+
   coverage = get<Coverage>(@local, "/areas?address={address}", "the workplace's areas")
     else fail FetchError.unknown_address
 
   var areas = Set.of(coverage.areas).keys(), books = List<Rulebook>()
   while books.size < areas.size {
+    invariant books.size <= areas.size and areas.all_distinct(area => area)
+    invariant every at, book in books {
+      book.authority == areas[at] and book.authority != ids.national
+    }
+
+    invariant every area in coverage.areas { areas.has(area) }
+    invariant every book in books {
+      every outer in book.within { areas.has(outer) }
+    }
+
+    invariant every book in books {
+      any get<Rulebook> returned some(sent) { identical(sent, book) }
+    }
+
     area = areas[books.size]
     if area == ids.national {
       fail FetchError.unavailable("the local rules", "a local area can't be called {area}")
