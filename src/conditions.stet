@@ -28,6 +28,27 @@ pub type Truth = yes | no | unknown
 // `questions` are those whose answers decided it, or if it's unknown, those that it waits for.
 pub data Verdict { truth: Truth, questions: Set<Id> }
 
+// ## What conditions refer to
+
+pub spec fn uses_term(condition: Condition, term: Id) -> Bool {
+  match condition {
+    :all(parts) | :any(parts) => any part in parts { uses_term(part, term) }
+    :negation(inner) => uses_term(inner, term)
+    :term(id) => id == term
+    :answer(_, _) => false
+  }
+}
+
+// This doesn't look into the terms that it uses.
+pub spec fn uses_criterion(condition: Condition, question: Id, criterion: Criterion) -> Bool {
+  match condition {
+    :all(parts) | :any(parts) => any part in parts { uses_criterion(part, question, criterion) }
+    :negation(inner) => uses_criterion(inner, question, criterion)
+    :term(_) => false
+    :answer(id, wanted) => id == question and wanted == criterion
+  }
+}
+
 // ## What conditions mean
 
 // One way that things might really be, with nothing unknown. `terms` are those that hold.

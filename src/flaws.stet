@@ -1,9 +1,9 @@
 // Mistakes in the published records. Any reading of such records would be a guess, so they're
 // refused.
 import graph
-import ./conditions { Condition }
+import ./conditions { Condition, uses_criterion, uses_term }
 import ./ids { Id, Name }
-import ./questions { Question }
+import ./questions { Criterion, Question, can_be_asked_of }
 import ./records { Event, Rulebook }
 
 pub type Flaw =
@@ -24,8 +24,17 @@ pub fn Flaw.message(self) -> Text {
   }
 }
 
+pub spec fn owns_its_records(book: Rulebook) -> Bool {
+  (every question in book.questions { question.id.authority == book.authority })
+    and (every definition in book.definitions { definition.id.authority == book.authority })
+    and every rule in book.rules { rule.id.authority == book.authority }
+}
+
 // An authority that could publish under another's id could replace a rule without saying so.
 pub fn check_ownership(book: Rulebook) {
+  claim succeeds == owns_its_records(book)
+  claim never fails :circular(_)
+
   published = book.questions.map(question => question.id)
     + book.definitions.map(definition => definition.id)
     + book.rules.map(rule => rule.id)
@@ -35,8 +44,14 @@ pub fn check_ownership(book: Rulebook) {
 }
 
 pub fn check_unique(ids: [Id]) {
+  claim succeeds == ids.all_distinct(id => id)
+  claim never fails :circular(_)
+
   var seen = Set<Id>()
-  for id in ids {
+  for at, id in ids {
+    invariant ids[..at].all_distinct(earlier => earlier)
+    invariant every other: Id { seen.has(other) == ids[..at].has(other) }
+
     if seen.has(id) { fail Flaw.repeated(id) }
     seen.add(id)
   }
@@ -44,20 +59,71 @@ pub fn check_unique(ids: [Id]) {
 
 // Orders the ids so that the first of each pair comes after the second.
 pub fn in_order(ids: [Id], needs: [(Id, Id)]) -> List<Id> {
+  claim if fails flaw {
+    flaw is :circular(circle)
+      and circle.size > 0
+      and every at, id in circle { needs.has((id, circle[(at + 1) % circle.size])) }
+  }
+
   match graph.dependency_order(ids, needs) {
     :sorted(order) => order
-    :cycle(cycle) => fail Flaw.circular(cycle)
+    :cycle(cycle) => {
+      // The library's search isn't proved, so its answer is checked.
+      if cycle.is_empty() { panic("a circle has a record on it") }
+      pairs = Set.of(needs)
+      for at, id in cycle {
+        if not pairs.has((id, cycle[(at + 1) % cycle.size])) {
+          panic("each record on a circle needs the next")
+        }
+      }
+
+      fail Flaw.circular(cycle)
+    }
   }
 }
 
 // What a record may refer to.
 pub data Scope { questions: Map<Id, Question>, terms: Set<Id>, steps: Set<Id> }
 
+pub spec fn Scope.covers(self, condition: Condition) -> Bool {
+  (every term: Id {
+    if uses_term(condition, term) { @terms.has(term) }
+  })
+    and every id: Id {
+      every criterion: Criterion {
+        if uses_criterion(condition, id, criterion) {
+          @questions.get(id) is some(question) and can_be_asked_of(criterion, question.kind)
+        }
+      }
+    }
+}
+
+pub spec fn Scope.covers_event(self, event: Event) -> Bool {
+  match event {
+    :start => true
+    :step(id) => @steps.has(id)
+    :answer(id) => @questions.get(id) is some(question) and question.kind is :date
+  }
+}
+
 // Checks all that the condition refers to, and returns the terms among them.
 pub fn Scope.check_condition(self, record: Id, condition: Condition) -> List<Id> fails Flaw {
+  claim succeeds == @covers(condition)
+  claim never fails :circular(_)
+  claim if succeeds {
+    every term: Id { result.has(term) == uses_term(condition, term) }
+  }
+
   var used = List<Id>()
   match condition {
-    :all(parts) | :any(parts) => for part in parts { used += @check_condition(record, part) }
+    :all(parts) | :any(parts) => for at, part in parts {
+      invariant every earlier in parts[..at] { @covers(earlier) }
+      invariant every term: Id {
+        used.has(term) == any earlier in parts[..at] { uses_term(earlier, term) }
+      }
+
+      used += @check_condition(record, part)
+    }
     :negation(inner) => used += @check_condition(record, inner)
     :term(id) => {
       if not @terms.has(id) { fail Flaw.missing(record, id) }
@@ -73,6 +139,9 @@ pub fn Scope.check_condition(self, record: Id, condition: Condition) -> List<Id>
 }
 
 pub fn Scope.check_event(self, record: Id, event: Event) {
+  claim succeeds == @covers_event(event)
+  claim never fails :circular(_)
+
   match event {
     :start => {}
     :step(id) => if not @steps.has(id) { fail Flaw.missing(record, id) }

@@ -1,11 +1,12 @@
 // The records of all the authorities over a workplace, as they stand on one day.
 import time { Date }
 import ./calendar { is_during }
-import ./conditions { Definition }
-import ./flaws { Scope, check_ownership, check_unique, in_order }
+import ./conditions { Condition, Definition }
+import ./consistency { Records, defines_by, follows, records_on }
+import ./flaws { Scope, check_ownership, check_unique, in_order, owns_its_records }
 import ./ids { Id }
 import ./questions { Question }
-import ./records { Rule, Rulebook }
+import ./records { Event, Rule, Rulebook }
 
 // A deadline can count from a step that has no rule in force, if another rule replaces it.
 pub data Step { id: Id, rule: Rule? }
@@ -30,6 +31,15 @@ spec fn is_index_of(replacers: Map<Id, List<Rule>>, rules: [Rule]) -> Bool {
 }
 
 pub fn Law.on(date: Date, books: [Rulebook]) -> Law {
+  spec records = records_on(date, books)
+  spec are_sound = (every book in books { owns_its_records(book) }) and records.are_consistent()
+  claim if succeeds { are_sound }
+
+  // Sound records are refused only for a circle that's really there.
+  claim if fails flaw {
+    if flaw is :circular(circle) { records.have_circle(circle) } else { not are_sound }
+  }
+
   // The rules are exactly the published ones that are in force.
   claim if succeeds {
     every book in books {
@@ -59,20 +69,8 @@ pub fn Law.on(date: Date, books: [Rulebook]) -> Law {
   definitions =
     books.flat_map(book => book.definitions).filter(definition => definition.in_force.has(date))
   questions = books.flat_map(book => book.questions)
-  check_unique(rules.map(rule => rule.id))
-  check_unique(definitions.map(definition => definition.id))
-  check_unique(questions.map(question => question.id))
-
-  scope = Scope {
-    questions: Map.of(questions, question => (question.id, question)),
-    terms: Set.of(definitions.map(definition => definition.id)),
-    steps: Set.of(published.map(rule => rule.id)),
-  }
-
-  for rule in rules {
-    _ = scope.check_condition(rule.id, rule.when)
-    scope.check_event(rule.id, rule.due.from)
-  }
+  prove identical(records, Records { questions, definitions, rules, published })
+  scope = checked_scope(questions, definitions, rules, published)
 
   Law {
     books,
@@ -105,6 +103,47 @@ pub fn Law.rules_out_of_force(self) -> List<Rule> {
   found
 }
 
+// Checks all but the conditions of the definitions, and returns what those may refer to.
+fn checked_scope(
+  questions: [Question],
+  definitions: [Definition],
+  rules: [Rule],
+  published: [Rule],
+) -> Scope {
+  spec records = Records { questions, definitions, rules, published }
+  claim succeeds == (records.have_unique_ids() and records.explain_rules())
+  claim never fails :circular(_)
+  claim if succeeds {
+    every condition: Condition { result.covers(condition) == records.explain(condition) }
+  }
+
+  check_unique(rules.map(rule => rule.id))
+  check_unique(definitions.map(definition => definition.id))
+  check_unique(questions.map(question => question.id))
+
+  scope = Scope {
+    questions: Map.of(questions, question => (question.id, question)),
+    terms: Set.of(definitions.map(definition => definition.id)),
+    steps: Set.of(published.map(rule => rule.id)),
+  }
+
+  prove records.have_unique_ids()
+  prove every term: Id {
+    scope.terms.has(term) == any definition in definitions { definition.id == term }
+  }
+
+  prove every question in questions { scope.questions.get(question.id) == question }
+  prove every id, question in scope.questions { question.id == id and questions.has(question) }
+  prove every condition: Condition { scope.covers(condition) == records.explain(condition) }
+  prove every event: Event { scope.covers_event(event) == records.explain_event(event) }
+  for rule in rules {
+    _ = scope.check_condition(rule.id, rule.when)
+    scope.check_event(rule.id, rule.due.from)
+  }
+
+  scope
+}
+
 fn index_replacers(rules: [Rule]) -> Map<Id, List<Rule>> {
   claim is_index_of(result, rules)
 
@@ -120,6 +159,19 @@ fn index_replacers(rules: [Rule]) -> Map<Id, List<Rule>> {
 }
 
 fn ordered_definitions(definitions: [Definition], scope: Scope) -> List<Definition> {
+  claim if succeeds {
+    every definition in definitions { scope.covers(definition.means) }
+  }
+
+  claim if fails flaw {
+    if flaw is :circular(circle) {
+      circle.size > 0
+        and every at, id in circle { defines_by(definitions, id, circle[(at + 1) % circle.size]) }
+    } else {
+      any definition in definitions { not scope.covers(definition.means) }
+    }
+  }
+
   claim if succeeds {
     every definition in result { definitions.has(definition) }
   }
@@ -137,6 +189,12 @@ fn ordered_definitions(definitions: [Definition], scope: Scope) -> List<Definiti
 
 // This also refuses rules that replace each other, which would leave them all off.
 fn ordered_steps(rules: [Rule], scope: Scope) -> List<Step> {
+  claim if fails flaw {
+    flaw is :circular(circle)
+      and circle.size > 0
+      and every at, id in circle { follows(rules, id, circle[(at + 1) % circle.size]) }
+  }
+
   var needs = List<(Id, Id)>()
   for rule in rules {
     if rule.due.from is :step(earlier) { needs.push((rule.id, earlier)) }

@@ -39,7 +39,18 @@ pub type Years = Int where 1 <= it <= 9999  // No two dates are further apart.
 
 pub Criterion is Json
 
+pub spec fn is_of_kind(answer: Answer, kind: Kind) -> Bool {
+  match answer {
+    :yes_no(_) => kind is :yes_no
+    :number(number) => kind is :number(range) and range.min.units <= number.units <= range.max.units
+    :choice(choice) => kind is :choice(choices) and any each in choices { each == choice }
+    :date(_) => kind is :date
+  }
+}
+
 pub fn Kind.accepts(self, answer: Answer) -> Bool {
+  claim result == is_of_kind(answer, self)
+
   match self {
     :yes_no => answer is :yes_no(_)
     :number(range) => answer is :number(number) and range.min <= number <= range.max
@@ -72,8 +83,20 @@ pub fn Kind.hint(self) -> Text {
   }
 }
 
+pub spec fn can_be_asked_of(criterion: Criterion, kind: Kind) -> Bool {
+  match kind {
+    :yes_no => criterion is :yes
+    :number(_) => criterion is :at_least(_) | :at_most(_)
+    :choice(choices) => criterion is :one_of(wanted)
+      and every choice in wanted { choices.has(choice) }
+    :date => criterion is :years_ago_at_least(_)
+  }
+}
+
 // Whether it makes sense to require this of an answer of that kind.
 pub fn Criterion.suits(self, kind: Kind) -> Bool {
+  claim result == can_be_asked_of(self, kind)
+
   match self {
     :yes => kind is :yes_no
     :at_least(_) | :at_most(_) => kind is :number(_)
