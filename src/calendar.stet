@@ -72,6 +72,8 @@ fn Calendar.is_business_day(self, day: DayNumber) -> Bool {
 // negative. `start` itself is never counted. Returns none if that takes a day which the calendar
 // doesn't cover, since that day might be a holiday.
 pub fn Calendar.add_business_days(self, start: DayNumber, count: Int) -> DayNumber? {
+  claim never panics
+  claim terminates
   spec low = time.epoch_day(@from)
   spec high = time.epoch_day(@through)
   claim if count == 0 { result == start }
@@ -110,6 +112,7 @@ pub fn Calendar.add_business_days(self, start: DayNumber, count: Int) -> DayNumb
     }
 
     invariant day == start or first <= start + step <= last and first <= day <= last
+    decreases if count > 0 { last - day } else { day - first }
 
     if not first <= day + step <= last { return none }
     day += step

@@ -1,7 +1,7 @@
 // Every rule in force, with what it means for this job.
 import time { Date }
 import ./conditions { Knowledge, World, is_possible }
-import ./deadlines { Due, Timeline }
+import ./deadlines { Due, Timeline, is_deadline_of }
 import ./duties { Status, is_left_off, is_owed, is_right, is_status_of, status_of }
 import ./ids { Id }
 import ./job { Job }
@@ -21,6 +21,9 @@ pub fn assemble(law: Law, job: Job) -> List<Item> {
   }
 
   claim every item in result { is_status_of(item.status, item.rule, law, job.facts) }
+
+  claim every item in result { is_deadline_of(item.due, item.rule, law, job) }
+  claim every item in result { item.done == job.done.get(item.rule.id) }
 
   // The employer never turns out to have a duty that was left off.
   claim every item in result {

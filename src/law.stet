@@ -22,6 +22,20 @@ pub type Law {
   replacers: Map<Id, List<Rule>>,
 }
   claim is_index_of(@replacers, @rules)
+  claim @books.all_distinct(book => book.authority)
+    and every book in @books { owns_its_records(book) }
+  claim every rule in @rules {
+    any book in @books { book.rules.has(rule) }
+  }
+  claim every step in @steps { is_step_among(step, @rules) }
+
+// The step has the rule with its id, if there is one.
+pub spec fn is_step_among(step: Step, rules: [Rule]) -> Bool {
+  match step.rule {
+    some(rule) => rule.id == step.id and rules.has(rule)
+    none => every rule in rules { rule.id != step.id }
+  }
+}
 
 spec fn is_index_of(replacers: Map<Id, List<Rule>>, rules: [Rule]) -> Bool {
   (every id, found in replacers { found == rules.filter(rule => rule.replaces.has(id)) })
@@ -31,9 +45,10 @@ spec fn is_index_of(replacers: Map<Id, List<Rule>>, rules: [Rule]) -> Bool {
 }
 
 pub fn Law.on(date: Date, books: [Rulebook]) -> Law {
+  proved require books.all_distinct(book => book.authority)
   spec records = records_on(date, books)
   spec are_sound = (every book in books { owns_its_records(book) }) and records.are_consistent()
-  claim if succeeds { are_sound }
+  claim if succeeds { are_sound and result.books == books }
 
   // Sound records are refused only for a circle that's really there.
   claim if fails flaw {
@@ -86,6 +101,8 @@ pub fn Law.on(date: Date, books: [Rulebook]) -> Law {
 pub fn Law.replacers_of(self, id: Id) -> [Rule] { @replacers.get(id) else return [] }
 
 pub fn Law.issuer(self, id: Id) -> read Rulebook {
+  claim @books.has(result) and result.authority == id.authority
+
   @books.first_where(book => book.authority == id.authority)
     else panic("a record is its publisher's own")
 }
@@ -189,6 +206,10 @@ fn ordered_definitions(definitions: [Definition], scope: Scope) -> List<Definiti
 
 // This also refuses rules that replace each other, which would leave them all off.
 fn ordered_steps(rules: [Rule], scope: Scope) -> List<Step> {
+  claim if succeeds {
+    every step in result { is_step_among(step, rules) }
+  }
+
   claim if fails flaw {
     flaw is :circular(circle)
       and circle.size > 0
