@@ -1,5 +1,6 @@
 // Every rule in force, with what it means for this job.
 import time { Date }
+import ./answering { waits_for }
 import ./conditions { Knowledge, World, is_possible }
 import ./deadlines { Due, Timeline, is_deadline_of }
 import ./duties { Status, is_left_off, is_owed, is_right, is_status_of, status_of }
@@ -24,6 +25,12 @@ pub fn assemble(law: Law, job: Job) -> List<Item> {
 
   claim every item in result { is_deadline_of(item.due, item.rule, law, job) }
   claim every item in result { item.done == job.done.get(item.rule.id) }
+
+  claim every item in result {
+    every question: Id {
+      item.needs(question) == waits_for(item.rule, question, law, job)
+    }
+  }
 
   // The employer never turns out to have a duty that was left off.
   claim every item in result {
@@ -50,9 +57,19 @@ pub fn assemble(law: Law, job: Job) -> List<Item> {
   })
 }
 
+pub spec fn Item.needs(self, question: Id) -> Bool {
+  @done is none and match @status {
+    :applies => @due.waits_for(question)
+    :awaits(questions) => questions.has(question) or @due.waits_for(question)
+    :ruled_out(_) | :replaced(_) => false
+  }
+}
+
 // The questions that stand between this item and knowing whether and when to do it. An item that
 // has none is settled.
 pub fn Item.open_questions(self) -> Set<Id> {
+  claim every question: Id { result.has(question) == @needs(question) }
+
   var open = Set<Id>()
   if is_left_off(@status) or @done is not none { return open }
   if @status is :awaits(questions) { open.add_all(questions) }

@@ -1,0 +1,93 @@
+// What answering a question can and can't do to the checklist. Only claims use this module.
+part proofs/answering
+
+import ./conditions {
+  Condition, Definition, Facts, part_count, reasons_are_real, rests_on, truth_of,
+  unknown_has_a_reason,
+}
+import ./duties { condition_waits_for, duty_waits_for, has_replacer, truth_of_duty }
+import ./ids { Id }
+import ./job { Job }
+import ./law { Law, Step, is_step_among }
+import ./records { Event, Rule }
+import ./schedule { Day, day_of, day_of_replacement, day_waits_for, deadline_of }
+
+// It's left off or done, or it applies and its date needs no more answers.
+pub spec fn is_settled(rule: Rule, law: Law, job: Job) -> Bool {
+  job.done.has(rule.id) or match truth_of_duty(rule, law, job.facts) {
+    :no => true
+    :unknown => false
+    :yes => deadline_of(rule, law, job) is not :pending
+  }
+}
+
+pub spec fn waits_for(rule: Rule, question: Id, law: Law, job: Job) -> Bool {
+  not job.done.has(rule.id)
+    and truth_of_duty(rule, law, job.facts) != :no
+    and (duty_waits_for(rule, question, law, job.facts)
+      or day_waits_for(rule.due.from, question, law, job, law.steps))
+}
+
+// `later` is the same job, perhaps with more answers.
+pub spec fn extends(later: Job, job: Job) -> Bool {
+  later.facts.start == job.facts.start
+    and later.done == job.done
+    and every id, answer in job.facts.answers { later.facts.answers.get(id) == answer }
+}
+
+// The employer is never kept waiting with nothing to answer, or asked about an item that's settled.
+pub proof fn only_unsettled_items_ask(rule: Rule, law: Law, job: Job) {
+  claim is_settled(rule, law, job) == every question: Id { not waits_for(rule, question, law, job) }
+
+  pending_days_ask(rule.due.from, law, job, law.steps)
+  unknown_has_a_reason(rule.when, job.facts, law.definitions)
+  if law.rules.first_where(
+    other => other.replaces.has(rule.id)
+      and truth_of(other.when, job.facts, law.definitions) == :unknown
+  ) is some(other) {
+    unknown_has_a_reason(other.when, job.facts, law.definitions)
+    prove every question: Id {
+      if rests_on(other.when, question, job.facts, law.definitions) {
+        condition_waits_for(other, question, law, job.facts)
+      }
+    }
+  }
+}
+
+// The employer is never asked for an answer that's been given.
+pub proof fn nothing_is_asked_twice(rule: Rule, question: Id, law: Law, job: Job) {
+  require job.facts.answers.has(question)
+  claim not waits_for(rule, question, law, job)
+
+  reasons_are_real(rule.when, question, job.facts, law.definitions)
+  prove every other in law.rules { not condition_waits_for(other, question, law, job.facts) } by {
+    reasons_are_real(other.when, question, job.facts, law.definitions)
+  }
+
+  days_ask_once(rule.due.from, question, law, job, law.steps)
+}
+
+// No later answer takes back what the checklist has said of a duty, or moves a date.
+pub proof fn answers_overturn_nothing(rule: Rule, law: Law, job: Job, later: Job) {
+  require extends(later, job)
+
+  spec truth = truth_of_duty(rule, law, job.facts)
+  spec deadline = deadline_of(rule, law, job)
+  claim truth == :unknown or truth_of_duty(rule, law, later.facts) == truth
+  claim deadline is :pending or deadline_of(rule, law, later) == deadline
+
+  truths_stay(law, job, later)
+  truth_stays(rule.when, law.definitions, job, later)
+  day_stays(rule.due.from, law, job, later, law.steps)
+}
+
+// An item asks for all that could settle it: no other answers do.
+pub proof fn other_answers_settle_nothing(rule: Rule, law: Law, job: Job, later: Job) {
+  require extends(later, job), not is_settled(rule, law, job)
+  require every question, _ in later.facts.answers { not waits_for(rule, question, law, job) }
+  claim not is_settled(rule, law, later)
+
+  truths_stay(law, job, later)
+  truth_stays(rule.when, law.definitions, job, later)
+  day_stays(rule.due.from, law, job, later, law.steps)
+}
