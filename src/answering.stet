@@ -3,9 +3,10 @@ part proofs/answering
 
 import ./conditions {
   Condition, Definition, Facts, part_count, reasons_are_real, rests_on, truth_of,
-  unknown_has_a_reason,
+  unknown_has_a_reason, uses_criterion,
 }
 import ./duties { condition_waits_for, duty_waits_for, has_replacer, truth_of_duty }
+import ./questions { Answer, Criterion, meets }
 import ./ids { Id }
 import ./job { Job }
 import ./law { Law, Step, is_step_among }
@@ -90,4 +91,38 @@ pub proof fn other_answers_settle_nothing(rule: Rule, law: Law, job: Job, later:
   truths_stay(law, job, later)
   truth_stays(rule.when, law.definitions, job, later)
   day_stays(rule.due.from, law, job, later, law.steps)
+}
+
+// The condition can't tell these two jobs apart, leaving aside the terms that it uses.
+pub spec fn sees_no_difference(condition: Condition, first: Job, second: Job) -> Bool {
+  every id: Id {
+    every criterion: Criterion {
+      if uses_criterion(condition, id, criterion)
+          and first.facts.answers.get(id) is some(one)
+          and second.facts.answers.get(id) is some(other) {
+        meets(one, criterion, first.facts.start) == meets(other, criterion, second.facts.start)
+      }
+    }
+  }
+}
+
+// They've answered the same questions, in ways that no rule or definition can tell apart.
+pub spec fn look_the_same(first: Job, second: Job, law: Law) -> Bool {
+  first.done == second.done
+    and (every id: Id { first.facts.answers.has(id) == second.facts.answers.has(id) })
+    and (every definition in law.definitions {
+      sees_no_difference(definition.means, first, second)
+    })
+    and every rule in law.rules { sees_no_difference(rule.when, first, second) }
+}
+
+// This is why the ranking can try just one answer from each group.
+pub proof fn like_answers_settle_the_same(law: Law, first: Job, second: Job) {
+  require look_the_same(first, second, law)
+  claim every rule in law.rules {
+    is_settled(rule, law, first) == is_settled(rule, law, second)
+  } by {
+    prove have_same_truths(law, first, second) by { same_truths(law, first, second) }
+    same_pending(rule.due.from, law, first, second, law.steps)
+  }
 }

@@ -139,8 +139,21 @@ pub fn Criterion.is_met_by(self, answer: Answer, start: Date) -> Bool {
   }
 }
 
+pub spec fn are_alike(first: Answer, second: Answer, criteria: [Criterion], start: Date) -> Bool {
+  every criterion in criteria {
+    meets(first, criterion, start) == meets(second, criterion, start)
+  }
+}
+
 // Returns at least one answer from each group of answers that these criteria can tell apart.
 pub fn Kind.sample_answers(self, criteria: [Criterion], start: Date) -> List<Answer> {
+  claim every sample in result { is_of_kind(sample, self) }
+  claim every answer: Answer {
+    if is_of_kind(answer, self) {
+      any sample in result { are_alike(sample, answer, criteria, start) }
+    }
+  }
+
   var samples: List<Answer> = match self {
     :yes_no => [:yes_no(true), :yes_no(false)]
     :choice(choices) => choices.map(choice => Answer.choice(choice))
@@ -148,17 +161,60 @@ pub fn Kind.sample_answers(self, criteria: [Criterion], start: Date) -> List<Ans
     :date => [:date(start)]
   }
 
-  for criterion in criteria {
+  for at, criterion in criteria {
+    invariant every sample in samples { is_of_kind(sample, self) }
+    invariant every answer: Answer {
+      if is_of_kind(answer, self) {
+        any sample in samples { stands_for(sample, answer, criteria[..at], start) }
+      }
+    }
+
+    spec before = samples
     if criterion.turning_point(start) is some(answer) and @accepts(answer) {
       samples.push_unique(answer)
+    }
+
+    prove every answer: Answer {
+      if is_of_kind(answer, self) {
+        any sample in samples { stands_for(sample, answer, criteria[..at + 1], start) }
+      }
+    } by {
+      if before.first_where(sample => stands_for(sample, answer, criteria[..at], start))
+          is some(sample) {
+        if meets(sample, criterion, start) == meets(answer, criterion, start) {
+          prove stands_for(sample, answer, criteria[..at + 1], start)
+        } else {
+          prove criterion.turning_point(start) is some(point)
+            and is_of_kind(point, self)
+            and samples.has(point)
+            and stands_for(point, answer, criteria[..at + 1], start)
+        }
+      }
     }
   }
 
   samples
 }
 
+// The sample is the answer itself, or a number or an age below it that the criteria treat the same.
+spec fn stands_for(sample: Answer, answer: Answer, criteria: [Criterion], start: Date) -> Bool {
+  are_alike(sample, answer, criteria, start) and match (sample, answer) {
+    (:number(low), :number(number)) => low.units <= number.units
+    (:date(born), :date(date)) => age(born, start) <= max(age(date, start), 0)
+    else => sample == answer
+  }
+}
+
 // An answer just where the criterion's result changes, as a number rises or a date goes back.
 fn Criterion.turning_point(self, start: Date) -> Answer? {
+  claim if self is :years_ago_at_least(years) {
+    if years <= start.year {
+      result is some(:date(born)) and age(born, start) == years
+    } else {
+      result is none
+    }
+  }
+
   match self {
     :yes | :one_of(_) => none
     :at_least(limit) => :number(limit)

@@ -223,3 +223,71 @@ proof fn day_stays(event: Event, law: Law, job: Job, later: Job, steps: [Step]) 
     }
   }
 }
+
+proof fn same_truth(condition: Condition, definitions: [Definition], first: Job, second: Job) {
+  require every id: Id { first.facts.answers.has(id) == second.facts.answers.has(id) }
+  require sees_no_difference(condition, first, second)
+  require every definition in definitions { sees_no_difference(definition.means, first, second) }
+  decreases (definitions.size, part_count(condition))
+  claim truth_of(condition, first.facts, definitions)
+    == truth_of(condition, second.facts, definitions)
+
+  if condition is :all(parts) | :any(parts) {
+    prove every part in parts {
+      truth_of(part, first.facts, definitions) == truth_of(part, second.facts, definitions)
+    } by {
+      same_truth(part, definitions, first, second)
+    }
+  }
+
+  if condition is :negation(inner) { same_truth(inner, definitions, first, second) }
+  if condition is :answer(id, criterion) { prove uses_criterion(condition, id, criterion) }
+  if condition is :term(id) and definitions.last() is some(last) {
+    earlier = definitions[..definitions.size - 1]
+    same_truth(if last.id == id { last.means } else { condition }, earlier, first, second)
+  }
+}
+
+spec fn have_same_truths(law: Law, first: Job, second: Job) -> Bool {
+  every rule in law.rules {
+    truth_of(rule.when, first.facts, law.definitions)
+      == truth_of(rule.when, second.facts, law.definitions)
+  }
+}
+
+proof fn same_truths(law: Law, first: Job, second: Job) {
+  require look_the_same(first, second, law)
+  claim have_same_truths(law, first, second)
+  prove every rule in law.rules {
+    truth_of(rule.when, first.facts, law.definitions)
+      == truth_of(rule.when, second.facts, law.definitions)
+  } by {
+    same_truth(rule.when, law.definitions, first, second)
+  }
+}
+
+proof fn same_pending(event: Event, law: Law, first: Job, second: Job, steps: [Step]) {
+  require first.done == second.done, have_same_truths(law, first, second)
+  require every id: Id { first.facts.answers.has(id) == second.facts.answers.has(id) }
+  require every step in steps { is_step_among(step, law.rules) }
+  decreases steps.size
+  claim (day_of(event, law, first, steps) is :pending)
+    == (day_of(event, law, second, steps) is :pending)
+
+  if event is :step(id) and steps.last() is some(step) {
+    earlier = steps[..steps.size - 1]
+    if step.id != id {
+      same_pending(event, law, first, second, earlier)
+    } else {
+      when_step_is_pending(law, first, steps)
+      when_step_is_pending(law, second, steps)
+      prove every other in law.rules {
+        holds_up(other, law, first, earlier) == holds_up(other, law, second, earlier)
+      } by {
+        same_pending(:step(other.id), law, first, second, earlier)
+      }
+
+      if step.rule is some(rule) { same_pending(rule.due.from, law, first, second, earlier) }
+    }
+  }
+}
