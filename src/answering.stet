@@ -57,10 +57,10 @@ pub proof fn only_unsettled_items_ask(rule: Rule, law: Law, job: Job) {
 
 // The employer is never asked for an answer that's been given.
 pub proof fn nothing_is_asked_twice(rule: Rule, question: Id, law: Law, job: Job) {
-  require job.facts.answers.has(question)
-  claim not waits_for(rule, question, law, job)
+  claim not (job.facts.answers.has(question) and waits_for(rule, question, law, job))
 
   reasons_are_real(rule.when, question, job.facts, law.definitions)
+  if not job.facts.answers.has(question) { return }
   prove every other in law.rules { not condition_waits_for(other, question, law, job.facts) } by {
     reasons_are_real(other.when, question, job.facts, law.definitions)
   }

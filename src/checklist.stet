@@ -65,10 +65,15 @@ pub spec fn Item.needs(self, question: Id) -> Bool {
   }
 }
 
+pub spec fn Item.needs_nothing(self) -> Bool {
+  every question: Id { not @needs(question) }
+}
+
 // The questions that stand between this item and knowing whether and when to do it. An item that
 // has none is settled.
 pub fn Item.open_questions(self) -> Set<Id> {
   claim every question: Id { result.has(question) == @needs(question) }
+  claim result.is_empty() == @needs_nothing()
 
   var open = Set<Id>()
   if is_left_off(@status) or @done is not none { return open }

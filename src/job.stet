@@ -21,7 +21,17 @@ pub JobFile is Json
 // `done` has the day on which each finished step was done.
 pub data Job { facts: Facts, done: Map<Id, Date> = Map() }
 
+// `later` is this job with that answer, and no other change.
+pub spec fn Job.becomes(self, later: Job, question: Id, answer: Answer) -> Bool {
+  later.facts.start == @facts.start and later.done == @done and every id: Id {
+    later.facts.answers.get(id)
+      == if id == question { some(answer) } else { @facts.answers.get(id) }
+  }
+}
+
 pub fn Job.with_answer(self, question: Id, answer: Answer) -> Job {
+  claim @becomes(result, question, answer)
+
   var answered = self
   answered.facts.answers[question] = answer
   answered

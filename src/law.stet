@@ -27,6 +27,7 @@ pub type Law {
   claim every rule in @rules {
     any book in @books { book.rules.has(rule) }
   }
+  claim every id, question in @questions { question.id == id }
   claim every step in @steps { is_step_among(step, @rules) }
 
 // The step has the rule with its id, if there is one.
@@ -53,6 +54,10 @@ pub fn Law.on(date: Date, books: [Rulebook]) -> Law {
   // Sound records are refused only for a circle that's really there.
   claim if fails flaw {
     if flaw is :circular(circle) { records.have_circle(circle) } else { not are_sound }
+  }
+
+  claim if succeeds {
+    every question in records.questions { result.questions.get(question.id) == question }
   }
 
   // The rules are exactly the published ones that are in force.
@@ -130,6 +135,14 @@ fn checked_scope(
   spec records = Records { questions, definitions, rules, published }
   claim succeeds == (records.have_unique_ids() and records.explain_rules())
   claim never fails :circular(_)
+  claim if succeeds {
+    every question in questions { result.questions.get(question.id) == question }
+  }
+
+  claim if succeeds {
+    every id, question in result.questions { question.id == id }
+  }
+
   claim if succeeds {
     every condition: Condition { result.covers(condition) == records.explain(condition) }
   }

@@ -33,6 +33,11 @@ test "the narrowest gap between two limits is tried" {
   ]) == "hours 1-2 of 2, drives 0-2 of 2"
 }
 
+test "questions that tie in every count are asked in the order that they were published" {
+  expect ranking_of([rule("a", hours(:at_least(20))), rule("b", asks("drives"))])
+    == "drives 1-1 of 1, hours 1-1 of 1"
+}
+
 test "an answer that would be refused isn't tried" {
   expect ranking_of([rule("a", :all([asks("drives"), hours(:at_most(168))]))])
     == "drives 0-1 of 1, hours 0-0 of 1"
