@@ -21,18 +21,18 @@ pub fn Period.has(self, date: Date) -> Bool {
   (@from else date) <= date <= (@through else date)
 }
 
-pub table Weekday | number: Int {
-  monday          | 1
-  tuesday         | 2
-  wednesday       | 3
-  thursday        | 4
-  friday          | 5
-  saturday        | 6
-  sunday          | 7
+pub table Weekday | number: Int | short_name: Str {
+  monday          | 1           | "Mon"
+  tuesday         | 2           | "Tue"
+  wednesday       | 3           | "Wed"
+  thursday        | 4           | "Thu"
+  friday          | 5           | "Fri"
+  saturday        | 6           | "Sat"
+  sunday          | 7           | "Sun"
 }
 
 // 1 January 1970, which is day 0, was a Thursday.
-spec fn weekday_on(day: Int) -> Weekday {
+pub spec fn weekday_on(day: Int) -> Weekday {
   match day.floor_mod(7) {
     0 => :thursday
     1 => :friday
@@ -42,6 +42,12 @@ spec fn weekday_on(day: Int) -> Weekday {
     5 => :tuesday
     else => :wednesday
   }
+}
+
+pub fn Weekday.of(date: Date) -> Weekday {
+  claim result == weekday_on(time.epoch_day(date))
+
+  Weekday.all[date.weekday() - 1]
 }
 
 // The holidays are complete for the days `from` to `through`. Nothing is known of other days.

@@ -11,6 +11,12 @@ import ./records { Rule }
 
 pub data Item { rule: read Rule, status: Status, due: Due, done: Date? }
 
+pub spec fn is_item_for(item: Item, law: Law, job: Job) -> Bool {
+  is_status_of(item.status, item.rule, law, job.facts)
+    and is_deadline_of(item.due, item.rule, law, job)
+    and item.done == job.done.get(item.rule.id)
+}
+
 pub fn assemble(law: Law, job: Job) -> List<Item> {
   claim result.size == law.rules.size and every at, item in result { item.rule == law.rules[at] }
   claim every item in result {
@@ -21,11 +27,7 @@ pub fn assemble(law: Law, job: Job) -> List<Item> {
     }
   }
 
-  claim every item in result { is_status_of(item.status, item.rule, law, job.facts) }
-
-  claim every item in result { is_deadline_of(item.due, item.rule, law, job) }
-  claim every item in result { item.done == job.done.get(item.rule.id) }
-
+  claim every item in result { is_item_for(item, law, job) }
   claim every item in result {
     every question: Id {
       item.needs(question) == waits_for(item.rule, question, law, job)

@@ -114,12 +114,38 @@ pub fn Law.issuer(self, id: Id) -> read Rulebook {
 
 // One version of each rule that has none in force.
 pub fn Law.rules_out_of_force(self) -> List<Rule> {
-  var seen = Set.of(@rules.map(rule => rule.id)), found = List<Rule>()
-  for book in @books {
-    for rule in book.rules {
-      if not seen.has(rule.id) { found.push(rule) }
-      seen.add(rule.id)
+  claim result.all_distinct(lapsed => lapsed.id)
+  claim every lapsed in result {
+    every rule in @rules { rule.id != lapsed.id }
+  }
+
+  claim every lapsed in result {
+    any book in @books { book.rules.has(lapsed) }
+  }
+
+  claim every book in @books {
+    every published in book.rules {
+      any rule in @rules + result { rule.id == published.id }
     }
+  }
+
+  var seen = Set.of(@rules.map(rule => rule.id)), found = List<Rule>()
+  published = @books.flat_map(book => book.rules)
+  for at, rule in published {
+    invariant every id: Id {
+      seen.has(id)
+        == ((any other in @rules { other.id == id }) or any other in found { other.id == id })
+    }
+
+    invariant every earlier in published[..at] { seen.has(earlier.id) }
+    invariant every lapsed in found {
+      published.has(lapsed) and every other in @rules { other.id != lapsed.id }
+    }
+
+    invariant found.all_distinct(lapsed => lapsed.id)
+
+    if not seen.has(rule.id) { found.push(rule) }
+    seen.add(rule.id)
   }
 
   found

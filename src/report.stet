@@ -1,8 +1,10 @@
 // The checklist as the employer reads it.
 import printf
 import time { Date }
-import zone
-import ./checklist { Item, assemble }
+import ./calendar { Weekday, weekday_on }
+import ./duties { truth_of_duty }
+import ./schedule { deadline_of }
+import ./checklist { Item, assemble, is_item_for }
 import ./deadlines { Due }
 import ./ids { Id }
 import ./job { Job }
@@ -20,45 +22,193 @@ table Section | heading: Str                    | mark: Str {
 // One rule's place on the page.
 data Entry { section: Section, date: Date?, lines: List<Text> }
 
+// ## What the page has to say
+
+spec fn section_for(rule: Rule, law: Law, job: Job) -> Section {
+  match truth_of_duty(rule, law, job.facts) {
+    :no => :left_off
+    _ if job.done.has(rule.id) => :done
+    :yes => :to_do
+    :unknown => :awaiting
+  }
+}
+
+spec fn date_for(rule: Rule, law: Law, job: Job) -> Date? {
+  match section_for(rule, law, job) {
+    :left_off => none
+    :done => job.done.get(rule.id)
+    :to_do | :awaiting => if deadline_of(rule, law, job) is :on(date, _) { date } else { none }
+  }
+}
+
+// It surely applies and isn't done, and its date has passed and counts from no unfinished step.
+spec fn is_overdue(rule: Rule, law: Law, job: Job, today: Date) -> Bool {
+  section_for(rule, law, job) == :to_do
+    and deadline_of(rule, law, job) is :on(date, none)
+    and time.epoch_day(date) < time.epoch_day(today)
+}
+
+spec fn day_text(date: Date) -> [u8] {
+  "{weekday_on(time.epoch_day(date)).short_name} ".bytes + time.date_text(date)
+}
+
+spec fn headline_of(rule: Rule, section: Section, date: Date?) -> [u8] {
+  if section == :left_off { return "{section.mark} {rule.title}".bytes }
+  day = if date is some(known) { day_text(known) } else { "(no date)     ".bytes }
+  "{section.mark} ".bytes + day + "  {rule.title}".bytes
+}
+
+spec fn is_source_of(line: Str, rule: Rule, law: Law) -> Bool {
+  any book in law.books {
+    book.authority == rule.id.authority
+      and line == "    Source: {book.name}, {rule.source} ({rule.id})"
+  }
+}
+
+spec fn Entry.shows(self, rule: Rule, section: Section, date: Date?, law: Law) -> Bool {
+  @section == section
+    and @date == date
+    and @lines.size >= 2
+    and @lines[0].bytes == headline_of(rule, section, date)
+    and is_source_of(@lines[@lines.size - 1], rule, law)
+}
+
+spec fn Entry.says_overdue(self) -> Bool { @lines.has("    OVERDUE.") }
+
+spec fn Entry.is_for(self, rule: Rule, law: Law, job: Job, today: Date) -> Bool {
+  @shows(rule, section_for(rule, law, job), date_for(rule, law, job), law)
+    and @says_overdue() == is_overdue(rule, law, job, today)
+}
+
+// There's one entry for each rule in force, and after those, one for each that isn't.
+spec fn are_entries_for(
+  entries: [Entry],
+  out_of_force: [Rule],
+  law: Law,
+  job: Job,
+  today: Date,
+) -> Bool {
+  entries.size == law.rules.size + out_of_force.size
+    and (every at, rule in law.rules { entries[at].is_for(rule, law, job, today) })
+    and every at, rule in out_of_force {
+      entry = entries[law.rules.size + at]
+      entry.shows(rule, :left_off, none, law) and not entry.says_overdue()
+    }
+}
+
+// The undated ones come last.
+spec fn is_by_date(entries: [Entry]) -> Bool {
+  every at in 1..entries.size {
+    if entries[at].date is some(later) {
+      entries[at - 1].date is some(date) and time.epoch_day(date) <= time.epoch_day(later)
+    }
+  }
+}
+
+spec fn section_of(entries: [Entry], section: Section) -> [Text] {
+  listed = entries.filter(entry => entry.section == section)
+  if listed.size == 0 { return [] }
+  ["", "{section.heading} ({listed.size})"] + listed.flat_map(entry => entry.lines)
+}
+
+// ## Writing it
+
 // What's needed to put an item into words.
 type Page { law: read Law, job: read Job, today: Date, titles: Map<Id, Text> }
 
 pub fn render(address: Str, law: Law, job: Job, today: Date) -> Text {
+  // Each entry is printed under its own section's heading, and nowhere else.
+  spec listed = by_date(entries_for(law, job, today))
+  claim any lines: List<Text> {
+    result == as_text(lines)
+      and lines
+        == heading(address, law, job, today)
+          + Section.all.flat_map(section => section_of(listed, section))
+          + question_section(rank_questions(law, job))
+  }
+
+  entries = by_date(entries_for(law, job, today))
+  as_text(
+    heading(address, law, job, today)
+      + Section.all.flat_map(section => section_lines(entries, section))
+      + question_section(rank_questions(law, job))
+  )
+}
+
+fn entries_for(law: Law, job: Job, today: Date) -> List<Entry> {
+  claim are_entries_for(result, law.rules_out_of_force(), law, job, today)
+
   out_of_force = law.rules_out_of_force()
   titles = Map.of(law.rules + out_of_force, rule => (rule.id, rule.title))
   page = Page { law, job, today, titles }
-
-  var entries = assemble(law, job).map(item => page.entry(item))
-  for rule in out_of_force {
-    entries.push(page.left_off(rule, ["Not in force on the start date."]))
+  in_force = assemble(law, job).map(item => page.entry(item))
+  prove every at, rule in law.rules { in_force[at].is_for(rule, law, job, today) }
+  lapsed = out_of_force.map(rule => page.left_off(rule, ["Not in force on the start date."]))
+  prove every at, rule in out_of_force {
+    lapsed[at].shows(rule, :left_off, none, law) and not lapsed[at].says_overdue()
   }
 
-  entries.sort_by(entry => (entry.date is none, entry.date else today))
+  in_force + lapsed
+}
 
-  var lines: List<Text> = [
+fn by_date(take entries: List<Entry>) -> List<Entry> {
+  claim is_by_date(result) and is_permutation(result, old entries)
+
+  entries.sort_by(entry => (entry.date is none, entry.date?.day_number() else 0))
+  entries
+}
+
+fn heading(address: Str, law: Law, job: Job, today: Date) -> List<Text> {
+  [
     "First hire checklist, as of {with_weekday(today)}",
     "Workplace:  {address}",
     "Start date: {with_weekday(job.facts.start)}",
     "Rules from: {law.books.map(book => book.name).join("; ")}",
   ]
-  for section in Section.all {
-    listed = entries.filter(entry => entry.section == section)
-    if not listed.is_empty() { lines += ["", "{section.heading} ({listed.size})"] }
-    for entry in listed { lines += entry.lines }
-  }
+}
 
-  ranked = rank_questions(law, job)
-  lines += [
+fn section_lines(entries: [Entry], section: Section) -> List<Text> {
+  claim result == section_of(entries, section)
+
+  listed = entries.filter(entry => entry.section == section)
+  if listed.is_empty() { return [] }
+  title: List<Text> = ["", "{section.heading} ({listed.size})"]
+  title + listed.flat_map(entry => entry.lines)
+}
+
+fn question_section(ranked: [OpenQuestion]) -> List<Text> {
+  claim result.size == 2 + 3 * ranked.size
+    and (result[1] == "No questions are open.") == (ranked.size == 0)
+  claim every at, open in ranked { result[2 + 3 * at].ends_with(open.question.text) }
+
+  var lines: List<Text> = [
     "",
     if ranked.is_empty() { "No questions are open." } else { "QUESTIONS, MOST USEFUL FIRST" },
   ]
-  for at, open in ranked { lines += question_lines(at + 1, open) }
+  for at, open in ranked {
+    invariant lines.size == 2 + 3 * at
+      and (lines[1] == "No questions are open.") == (ranked.size == 0)
+    invariant every before, asked in ranked[..at] {
+      lines[2 + 3 * before].ends_with(asked.question.text)
+    }
 
-  // The services' text mustn't be able to forge a line or control the terminal.
+    lines += question_lines(at + 1, open)
+  }
+
+  lines
+}
+
+// The services' text mustn't be able to forge a line or control the terminal.
+fn as_text(lines: [Text]) -> Text {
+  claim result.bytes == lines.flat_map(line => printf.replace_control_chars(line).bytes + ['\n'])
+
   lines.map(line => "{printf.replace_control_chars(line)}\n").join("")
 }
 
 fn Page.entry(self, item: Item) -> Entry {
+  proved require is_item_for(item, @law, @job)
+  claim result.is_for(item.rule, @law, @job, @today)
+
   rule = item.rule
   section: Section = match item.status {
     :ruled_out(questions) => return @left_off(rule, @reasons(questions))
@@ -73,7 +223,7 @@ fn Page.entry(self, item: Item) -> Entry {
   var notes: List<Text> = ["Due {@deadline(rule.due)}."]
   if lateness(item, @today) is some(warning) { notes.push(warning) }
   if @caveat(item.due) is some(caveat) { notes.push(caveat) }
-  for id in item.open_questions() { notes.push("Needs an answer: {@law.questions[id].text}") }
+  notes += item.open_questions().map(id => "Needs an answer: {@law.questions[id].text}")
 
   @listed(rule, section, date, notes)
 }
@@ -86,18 +236,27 @@ fn lateness(item: Item, today: Date) -> Text? {
 }
 
 fn Page.listed(self, rule: Rule, section: Section, date: Date?, notes: [Text]) -> Entry {
+  proved require section != :left_off
+  claim result.shows(rule, section, date, @law) and result.says_overdue() == notes.has("OVERDUE.")
+
   day = date.map(known => with_weekday(known)) else "(no date)     "
   Entry { section, date, lines: @with_source("{section.mark} {day}  {rule.title}", notes, rule) }
 }
 
 fn Page.left_off(self, rule: Rule, notes: [Text]) -> Entry {
+  claim result.shows(rule, :left_off, none, @law) and result.says_overdue() == notes.has("OVERDUE.")
+
   section = Section.left_off
   Entry { section, date: none, lines: @with_source("{section.mark} {rule.title}", notes, rule) }
 }
 
 fn Page.with_source(self, headline: Str, notes: [Text], rule: Rule) -> List<Text> {
+  claim result.size == notes.size + 2 and result[0] == headline
+  claim every at, note in notes { result[at + 1] == "    {note}" }
+  claim is_source_of(result[notes.size + 1], rule, @law)
+
   var lines: List<Text> = [headline]
-  for note in notes { lines.push("    {note}") }
+  lines += notes.map(note => "    {note}")
   lines.push("    Source: {@law.issuer(rule.id).name}, {rule.source} ({rule.id})")
   lines
 }
@@ -142,6 +301,8 @@ fn Page.caveat(self, due: Due) -> Text? {
 fn Page.title(self, rule: Id) -> Text { "\"{@titles[rule]}\"" }
 
 fn question_lines(number: Int, open: OpenQuestion) -> List<Text> {
+  claim result.size == 3 and result[0].ends_with(open.question.text)
+
   waiting = "{open.waiting.with_noun("item")} waiting for it"
   effect = if open.most == 0 {
     "Needs other answers too, to settle the {waiting}."
@@ -159,4 +320,8 @@ fn question_lines(number: Int, open: OpenQuestion) -> List<Text> {
   ]
 }
 
-fn with_weekday(date: Date) -> Text { zone.format("%a %F", date.start_of_day()) }
+fn with_weekday(date: Date) -> Text {
+  claim result.bytes == day_text(date)
+
+  "{Weekday.of(date).short_name} {date}"
+}
