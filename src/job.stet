@@ -4,7 +4,7 @@ import time { Date }
 import ./conditions { Facts }
 import ./ids { Id }
 import ./law { Law }
-import ./questions { Answer, Question }
+import ./questions { Answer, Question, is_of_kind, spells }
 
 pub type Address = Text where not it.is_blank(), "can't be blank"
 
@@ -53,11 +53,33 @@ pub fn Mistake.message(self) -> Text {
 }
 
 pub fn JobFile.checked(self, law: Law, today: Date) -> Job {
+  claim if succeeds { result.facts.start == @start_date and result.done == @done }
+
+  // The facts are the employer's own answers: none is dropped, and none is made up for a null.
+  claim if succeeds {
+    every id: Id {
+      result.facts.answers.has(id) == (@answers.get(id) is some(value) and value is not :null)
+    }
+  }
+
+  claim if succeeds {
+    every id, answer in result.facts.answers {
+      @answers.get(id) is some(value)
+        and spells(value, answer)
+        and law.questions.get(id) is some(question)
+        and is_of_kind(answer, question.kind)
+    }
+  }
+
+  claim if succeeds {
+    every _, day in result.done { time.epoch_day(day) <= time.epoch_day(today) }
+  }
+
   var answers = Map<Id, Answer>()
   for id, value in @answers {
     question = law.questions.get(id) else fail Mistake.no_such_question(id)
     if value is :null { continue }
-    answers[id] = question.kind.read_answer(value.root()) else fail Mistake.wrong_answer(question)
+    answers[id] = question.kind.read_answer(value) else fail Mistake.wrong_answer(question)
   }
 
   for id, day in @done {

@@ -46,6 +46,32 @@ fn local_date() -> Date {
 }
 
 fn run(options: Options) {
+  // All that's printed is the page for the job that was read, under all the rules for its address.
+  claim before io.write_stdout(printed) {
+    any read_job returned file {
+      any Services.rulebooks(_, address) returned books {
+        address == file.address
+          and any Law.on(date, given) returned law {
+            date == file.start_date
+              and identical(given, books)
+              and any JobFile.checked(read, against, _) returned job {
+                identical(read, file)
+                  and identical(against, law)
+                  and any report.render(_, shown_law, shown_job, _) returned page {
+                    identical(shown_law, law)
+                      and identical(shown_job, job)
+                      and printed == page.bytes
+                  }
+              }
+          }
+      }
+    }
+  }
+
+  claim if succeeds { io.write_stdout returned _ }
+  claim io.write_stdout.calls.size <= 1
+  claim never uses Stdout except [io.write_stdout]
+
   services = Services.from_env() catch e { fail failure(:bad_setting, "{e}") }
   today = options.today else local_date()
   file = read_job(options.job) catch e { fail failure(:bad_job, "can't read the job: {e}") }

@@ -59,12 +59,28 @@ pub fn Kind.accepts(self, answer: Answer) -> Bool {
   }
 }
 
+// The JSON value says this.
+pub spec fn spells(value: json.Tree, answer: Answer) -> Bool {
+  match answer {
+    :yes_no(is_yes) => value is :bool(written) and written == is_yes
+    :number(_) => value is :number(_)  // Its digits are left to the tests.
+    :choice(choice) => value is :text(written) and written == choice
+    :date(date) => value is :text(written) and written.bytes == time.date_text(date)
+  }
+}
+
 // Returns none unless the value is an answer of this kind. A misspelled choice has to be refused,
 // or it would rule out every duty that names the right spelling.
-pub fn Kind.read_answer(self, value: json.Node) -> Answer? {
+pub fn Kind.read_answer(self, value: json.Tree) -> Answer? {
+  claim if result is some(answer) { is_of_kind(answer, self) and spells(value, answer) }
+
   answer: Answer = match self {
     :yes_no => :yes_no(try value.as_bool())
-    :number(_) => :number(try Number.read(value.json()))
+    :number(_) => if value is :number(_) {
+      :number(try Number.read(value.json()))
+    } else {
+      return none
+    }
     :choice(_) => :choice(try Name.of(try value.as_text()))
     :date => :date(try Date.parse(try value.as_text()))
   }

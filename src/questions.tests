@@ -3,7 +3,7 @@ import ./helpers { date }
 const hours = Kind.number(Range { min: 0, max: 168 })
 const trade = Kind.choice(["bakery", "office"])
 
-fn Kind.answer_from(self, text: Str) -> Answer? { @read_answer(json.parse(text).root()) }
+fn Kind.answer_from(self, text: Str) -> Answer? { @read_answer(json.decode<json.Tree>(text)) }
 
 test "an answer is read as its question's kind" {
   expect Kind.yes_no.answer_from("false") == :yes_no(false)
