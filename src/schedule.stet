@@ -1,11 +1,13 @@
 // What a deadline means. Only claims use these definitions.
+part proofs/schedule
+
 import time { Date }
 import ./conditions { Facts, truth_of }
 import ./deadlines { Obstacle }
-import ./duties { condition_waits_for, has_replacer }
+import ./duties { condition_waits_for, has_replacer, truth_of_duty }
 import ./ids { Id }
 import ./job { Job }
-import ./law { Law, Step }
+import ./law { Law, Step, is_step_among }
 import ./records { Event, Rule }
 
 // A day is `undefined` if its event is missing or isn't a date. The code never gives that.
@@ -121,4 +123,29 @@ pub spec fn day_waits_for(event: Event, question: Id, law: Law, job: Job, steps:
       }
     }
   }
+}
+
+// ## What must never happen
+
+// The step is a duty that surely applies, and isn't done.
+pub spec fn is_still_to_do(step: Id, law: Law, job: Job) -> Bool {
+  not job.done.has(step) and any rule in law.rules {
+    rule.id == step and truth_of_duty(rule, law, job.facts) == :yes
+  }
+}
+
+// A date never hangs on a step that's done, replaced, ruled out or in doubt.
+pub proof fn dates_hang_on_real_steps(rule: Rule, law: Law, job: Job) {
+  claim if deadline_of(rule, law, job) is :on(_, some(step)) { is_still_to_do(step, law, job) }
+
+  days_are_grounded(rule.due.from, law, job, law.steps)
+}
+
+// A date that counts from a step is never called firm while that step is neither done nor replaced.
+pub proof fn firm_dates_follow_finished_steps(rule: Rule, law: Law, job: Job) {
+  claim if rule.due.from is :step(id) and deadline_of(rule, law, job) is :on(_, none) {
+    job.done.has(id) or has_replacer(id, :yes, law, job.facts)
+  }
+
+  days_are_grounded(rule.due.from, law, job, law.steps)
 }
