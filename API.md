@@ -12,7 +12,7 @@ A field that isn't listed here is refused. One marked `?` may be left out.
 
 | Record | Fields |
 |-|-|
-| Rulebook | `authority`, `name`, `within?` (the larger local areas that it lies in), `calendar`, `questions?`, `definitions?`, `rules` |
+| Rulebook | `authority`, `name`, `within?` (the larger local areas that it lies in, which the nation has none of), `calendar`, `questions?`, `definitions?`, `rules` |
 | Calendar | `from` and `through` (the days that it's complete for), `weekend` (as `["friday"]`), `holidays` |
 | Question | `id`, `text`, `kind` |
 | Definition | `id`, `in_force?`, `means` (a condition) |

@@ -179,6 +179,14 @@ test "the local service can't speak for the nation" {
   })
 }
 
+test "a national rulebook that lies within an area is refused" {
+  body = book_json(Rulebook { ..published()[0], within: ["region"] })
+  with_services(() => {
+    set_peer_behavior("national", Behavior { body })
+    expect_refusal(run_command("job"), 3, "the nation can't lie within a local area")
+  })
+}
+
 test "a workplace in no local area gets the national rules" {
   with_services(() => {
     set_peer_behavior("local", Behavior { body: `{"areas": []}` })

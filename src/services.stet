@@ -32,9 +32,8 @@ spec fn has_all_of(books: [Rulebook], areas: [Name]) -> Bool {
 }
 
 // No area that covers the address is missing, nor any that one of them lies in.
-spec fn is_complete(local_books: [Rulebook], areas: [Name]) -> Bool {
-  has_all_of(local_books, areas)
-    and every book in local_books { has_all_of(local_books, book.within) }
+spec fn is_complete(books: [Rulebook], areas: [Name]) -> Bool {
+  has_all_of(books, areas) and every book in books { has_all_of(books, book.within) }
 }
 
 // The national rulebook, and then that of each area that covers the address.
@@ -42,7 +41,7 @@ pub fn Services.rulebooks(self, address: Str) -> List<Rulebook> {
   claim if succeeds { result.size > 0 and result[0].authority == ids.national }
   claim if succeeds { result.all_distinct(book => book.authority) }
   claim if succeeds {
-    any get<Coverage> returned some(coverage) { is_complete(result[1..], coverage.areas) }
+    any get<Coverage> returned some(coverage) { is_complete(result, coverage.areas) }
   }
 
   // Each rulebook is just as a service sent it.
@@ -56,6 +55,10 @@ pub fn Services.rulebooks(self, address: Str) -> List<Rulebook> {
     () => fetch_rulebook(@national, "/rulebook", ids.national),
     () => @local_rulebooks(address),
   )
+  if not national_book.within.is_empty() {
+    fail FetchError.unavailable("the national rules", "the nation can't lie within a local area")
+  }
+
   [national_book] + local_books
 }
 
