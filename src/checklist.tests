@@ -1,4 +1,7 @@
-import ./helpers { asks, books, facts, id, id_set, rule, start }
+import ./flaws { Flaw }
+import ./helpers { asks, books, expired, facts, id, id_set, rule, start }
+import ./calendar { Period }
+import ./records { Event }
 import ./samples { Sketches, answer_groups, job_of, law_of }
 
 test "an item waits for its condition and its date, unless it's done or left off" {
@@ -44,5 +47,118 @@ test "no later answer overturns the checklist, and all of them settle it" (
 
       if item.due is not :awaits(_) { expect final.due == item.due }
     }
+  }
+}
+
+// ## Steps in any order
+// The proofs take the order of the steps from a library, so this model finds its own way.
+
+type Place = Int where 0 <= it < 4
+type Days = Int where -3 <= it <= 3
+
+// Any of the four rules may count from any, or replace any. `done` is a number of days from the
+// start.
+data Strand {
+  from: Place?,
+  days: Days,
+  replaces: Place?,
+  is_met: Bool,
+  is_lapsed: Bool,
+  done: Days?,
+}
+
+fn step_name(at: Int) -> Text { "r{at}" }
+
+fn day(offset: Int) -> Date { start.plus_days(offset) else panic("that's near the start") }
+
+fn Strand.rule(self, at: Int) -> Rule {
+  rule(
+    step_name(at),
+    asks(if @is_met { "food" } else { "nights" }),
+    if @from is some(step) { Event.step(id(step_name(step))) } else { Event.start },
+    :days(@days),
+    if @replaces is some(step) { [step_name(step)] } else { [] },
+    if @is_lapsed { expired } else { Period {} },
+  )
+}
+
+// A walk that's longer than there are rules has gone round a circle.
+fn can_walk(strands: [Strand], at: Int, length: Int) -> Bool {
+  if length == 0 { return true }
+  for next, other in strands {
+    counts_from_it = not strands[at].is_lapsed and strands[at].from == next
+    is_replaced_by_it = not other.is_lapsed and other.replaces == at
+    if (counts_from_it or is_replaced_by_it) and can_walk(strands, next, length - 1) { return true }
+  }
+
+  false
+}
+
+fn model_deadline(strands: [Strand], at: Int) -> Int? {
+  step = strands[at].from else return strands[at].days
+  (try model_day(strands, step)) + strands[at].days
+}
+
+fn model_day(strands: [Strand], at: Int) -> Int? {
+  if strands[at].done is some(done) { return done }
+
+  var days = List<Int>()
+  for next, other in strands {
+    if other.replaces == at and other.is_met and not other.is_lapsed {
+      days.push(try model_day(strands, next))
+    }
+  }
+
+  if not days.is_empty() { return days.min() }
+  if strands[at].is_met and not strands[at].is_lapsed { model_deadline(strands, at) } else { none }
+}
+
+fn expect_model_dates(strands: [Strand]) {
+  var rules = List<Rule>(), job = Job { facts: facts() }, has_circle = false
+  for at, strand in strands {
+    rules.push(strand.rule(at))
+    if strand.done is some(done) { job.done[id(step_name(at))] = day(done) }
+    if can_walk(strands, at, strands.size) { has_circle = true }
+  }
+
+  if has_circle {
+    expect Law.on(start, books(rules)) fails Flaw.circular(_)
+    return
+  }
+
+  law = Law.on(start, books(rules))
+  items = assemble(law, job)
+  for item in items {
+    at = rules.find(item.rule) else panic("each item is one of the rules")
+    due: Date? = if item.due is :on(date, _) { date } else { none }
+    expect due == model_deadline(strands, at).map(offset => day(offset))
+  }
+
+  // Duties can't all vanish by replacing each other.
+  expect items.any(item => item.status is :applies)
+    == strands.any(strand => strand.is_met and not strand.is_lapsed)
+}
+
+test "any tangle of steps is refused as a circle, or dated as a plain model dates it" (
+  strands: [Strand; 4],
+) {
+  expect_model_dates(strands)
+}
+
+// Generated tangles are mostly circles, so this tries all the ways to link three rules.
+test "so is every way to link three steps" {
+  places: List<Place?> = [none, 0, 1, 2]
+  for links in 0..4096 {
+    expect_model_dates(List.filled_by(3, at => {
+      choice = links >> (4 * at)
+      Strand {
+        from: places[choice & 3],
+        days: at + 1,
+        replaces: places[(choice >> 2) & 3],
+        is_met: true,
+        is_lapsed: false,
+        done: none,
+      }
+    }))
   }
 }

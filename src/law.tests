@@ -75,3 +75,22 @@ test "circles of definitions, replacements and deadlines are refused" {
   expect flaw_in([rule("a"), rule("b", from: :step(id("a")), replaces: ["a"])])
     is some(:circular(_))
 }
+
+test "definitions are all kept and put in order, unless they form a circle" {
+  names = ["a", "b", "c"]
+  links = each(0..512)
+  uses = List.filled_by(3, at => [0, 1, 2].filter(other => (links >> (3 * at + other)) & 1 == 1))
+  definitions = List.filled_by(3, at => Definition {
+    id: id(names[at]),
+    means: :all(uses[at].map(other => Condition.term(id(names[other])))),
+  })
+
+  // Three steps among three definitions have to visit one of them twice.
+  if uses.any(first => first.any(second => uses[second].any(third => not uses[third].is_empty()))) {
+    expect flaw_in([], definitions) is some(:circular(_))
+  } else {
+    ordered = Law.on(start, books([], definitions)).definitions
+    places = definitions.map(definition => ordered.find(definition) else panic("none is dropped"))
+    for at in 0..3 { expect uses[at].all(other => places[other] < places[at]) }
+  }
+}
