@@ -83,6 +83,24 @@ test "of several replacements, the earliest counts" {
     == :undated(:outside_calendar(id("town/far")))
 }
 
+test "a date waits for all that any replacement waits for" {
+  dated = rule("town/dated", replaces: ["register"])
+  unsure = rule("town/unsure", asks("drives"), replaces: ["register"])
+  paid = rule("town/paid", from: :answer(id("payday")), replaces: ["register"])
+  expect due_among([report, rule("register"), dated, unsure, paid])
+    == :awaits(id_set(["drives", "payday"]))
+}
+
+test "of two replacements on one day, the first that was published counts" {
+  rules = [
+    report,
+    rule("register"),
+    rule("town/b", replaces: ["register"]),
+    rule("town/a", replaces: ["register"]),
+  ]
+  expect due_among(rules) == assuming("town/b", "2027-03-11")
+}
+
 test "a date that can't be worked out isn't made up" {
   expect due_among([rule("tax", plus: :business_days(300))])
     == :undated(:outside_calendar(id("tax")))

@@ -40,6 +40,25 @@ test "two versions can't be in force at once" {
   expect flaw_in([], [staff, staff]) == :repeated(id("staff"))
 }
 
+test "two questions can't share an id" {
+  var published = books([])
+  published[0].questions.push(Question { id: id("food"), text: "Meals?", kind: :yes_no })
+  expect Law.on(start, published) fails Flaw.repeated(_)
+}
+
+test "each flaw is put into words" {
+  (flaw, words) = each(
+    (Flaw.foreign(id("tax"), "town"), "town publishes national/tax, which isn't its own"),
+    (Flaw.repeated(id("tax")), "two versions of national/tax are in force"),
+    (
+      Flaw.misused(id("tax"), id("food")),
+      "national/tax expects an answer that national/food can't have",
+    ),
+    (Flaw.circular([id("a"), id("b")]), "these depend on themselves: national/a, national/b"),
+  )
+  expect flaw.message() == words
+}
+
 test "a town can't publish a national rule" {
   var published = books([])
   published[1].rules.push(rule("tax"))

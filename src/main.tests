@@ -172,6 +172,34 @@ test "a rulebook that's cut short, misspelled or someone else's is refused" {
   })
 }
 
+test "a field that's repeated, null, missing or unknown never shortens the checklist" {
+  nation = book_json(published()[0])
+  (right, wrong) = each(
+    (`"rules":[`, `"rules":[],"rules":[`),
+    (`"when":{"all":[]}`, `"when":null`),
+    (`"when":{"all":[]}`, `"when":{"all":[],"any":[]}`),
+    (`"when":{"all":[]}`, `"when":{"unless":[]}`),
+    (`,"holidays":["2027-03-03"]`, ""),
+    (`"saturday"`, `"sat"`),
+    (`"business_days"`, `"working_days"`),
+  )
+  expect nation.contains(right)
+  with_services(() => {
+    set_peer_behavior("national", Behavior { body: nation.replace(right, wrong) })
+    expect_refusal(run_command("job"), 3, "can't get the national rules")
+  })
+}
+
+test "a reply that lists no areas isn't taken for an empty list" {
+  with_services(() => {
+    set_peer_behavior("local", Behavior {
+      body: each("null", `{}`, `{"areas": null}`, `{"areas": [], "next_page": 2}`),
+    })
+
+    expect_refusal(run_command("job"), 3, "can't get the workplace's areas")
+  })
+}
+
 test "the local service can't speak for the nation" {
   with_services(() => {
     set_peer_behavior("local", Behavior { body: `{"areas": ["national"]}` })
@@ -213,6 +241,20 @@ test "mistakes in the job are explained" {
       "national/hours must be a number from 0 to 168, to 2 decimals",
     )
   })
+}
+
+test "an unknown question or step, or a step that's done tomorrow, is named" {
+  (members, message) = each(
+    (`"answers": {"national/fod": true}`, "there's no question national/fod"),
+    (`"done": {"town/register": "2027-03-01"}`, "there's no step town/register"),
+    (
+      `"done": {"national/register": "2027-03-02"}`,
+      "national/register is marked as done on a day that hasn't come",
+    ),
+    (`"answer": {"national/food": true}`, "can't read the job"),
+  )
+  input = job_json(`{}`).replace(`"answers": {}`, members)
+  with_services(() => { expect_refusal(run_command("-", input: input), 1, message) })
 }
 
 test "the services' addresses have to be set" {

@@ -13,9 +13,17 @@ test "an answer is read as its question's kind" {
   expect Kind.date.answer_from(`"2009-03-01"`) == :date(date("2009-03-01"))
 }
 
+test "every number in range is read exactly" (hundredths: u16) {
+  text = "{hundredths / 100}.{Int(hundredths % 100).zero_pad(2)}"
+  expect hours.answer_from(text)
+    == if hundredths <= 16_800 { some(Answer.number(Number.units(hundredths))) } else { none }
+}
+
 test "an answer that doesn't fit is refused" {
   expect Kind.yes_no.answer_from(each(`"no"`, "0", "[]")) is none
-  expect hours.answer_from(each("-1", "168.01", "19.999", `"30"`, "1e99", "true")) is none
+  expect hours.answer_from(
+    each("-1", "168.01", "19.999", "19.99999999999999999999", `"30"`, "1e99", "true")
+  ) is none
   expect trade.answer_from(each(`"bakry"`, `"Bakery"`, `""`, "1")) is none
   expect Kind.date.answer_from(each(`"2027-02-30"`, "20270301")) is none
 }

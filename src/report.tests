@@ -1,4 +1,6 @@
 import ./helpers { asks, books, date, expired, facts, id, rule, start }
+import ./conditions { Condition }
+import ./records { Event, Offset }
 import ./samples { Sketches, job_of, law_of }
 
 fn page_of(rules: [Rule], job: Job = Job { facts: facts() }) -> Text {
@@ -59,6 +61,83 @@ test "a date that may move, or is missing, is explained" {
   expect page_of([report, rule("tax", in_force: expired)]).contains(`don't have to do "Do tax"`)
   expect page_of([rule("town/tax", plus: :business_days(400))])
     .contains("Town hasn't listed its holidays")
+  expect page_of([
+    rule("report", from: :step(id("town/tax"))),
+    rule("town/tax", plus: :business_days(400)),
+  ]).count("Town hasn't listed its holidays") == 2
+  expect page_of([rule("tax", plus: :days(3_000_000))]).contains("outside the years 0 to 9999")
+}
+
+test "a deadline is put into words" {
+  payday = Event.answer(id("payday"))
+  (from, plus, words) = each(
+    (Event.start, Offset.days(0), "on the start date"),
+    (Event.start, Offset.days(30), "30 days after the start date"),
+    (Event.start, Offset.business_days(-2), "2 business days before the start date"),
+    (Event.step(id("tax")), Offset.business_days(0), `on the same day as "Do tax"`),
+    (Event.step(id("tax")), Offset.days(1), `1 day after "Do tax"`),
+    (payday, Offset.days(0), `on the date that answers "payday?"`),
+  )
+  expect page_of([rule("report", from: from, plus: plus), rule("tax", in_force: expired)])
+    .contains("Do report\n    Due {words}.\n")
+}
+
+test "a duty that's ruled out gives just the answers that did it" {
+  job = Job {
+    facts: facts([
+      ("hours", :number(7.5)),
+      ("trade", :choice("cafe")),
+      ("born", :date(date("2011-01-02"))),
+    ]),
+  }
+
+  unmet = Condition.any([
+    :negation(asks("food")),
+    :answer(id("hours"), :at_least(20)),
+    :answer(id("trade"), :one_of(["office"])),
+    :answer(id("born"), :years_ago_at_least(18)),
+  ])
+  page = page_of(
+    [rule("tax", :all([asks("drives"), :negation(asks("nights")), unmet])), rule("void", :any([]))],
+    job,
+  )
+  expect page.contains("""
+    LEFT OFF (2)
+    [-] Do tax
+        You answered: food? yes
+        You answered: hours? 7.5
+        You answered: trade? cafe
+        You answered: born? 2011-01-02
+        Source: Nation, Act 1 (national/tax)
+    [-] Do void
+        Its condition can never be met.
+        Source: Nation, Act 1 (national/void)
+
+    No questions are open.
+    """)
+}
+
+test "an item lists each answer that it needs, and each question says what it settles" {
+  office = Condition.answer(id("trade"), :one_of(["office"]))
+  page = page_of([
+    rule("a", office, from: :answer(id("payday"))),
+    rule("b", office),
+    rule("c", :answer(id("hours"), :at_least(20))),
+  ])
+  expect page.contains("    Needs an answer: trade?\n    Needs an answer: payday?\n    Source")
+  expect page.ends_with("""
+    QUESTIONS, MOST USEFUL FIRST
+    1.  trade?
+        Settles 1 to 2 of the 2 items waiting for it, depending on the answer.
+        Answer "national/trade" with one of "bakery", "cafe", "office".
+    2.  hours?
+        Settles 1 of the 1 item waiting for it.
+        Answer "national/hours" with a number from 0 to 168, to 2 decimals.
+    3.  payday?
+        Needs other answers too, to settle the 1 item waiting for it.
+        Answer "national/payday" with a date, as "YYYY-MM-DD".
+
+    """)
 }
 
 test "a service's text can't forge a line" {
