@@ -89,6 +89,10 @@ pub fn Law.on(date: Date, books: [Rulebook]) -> Law {
   definitions =
     books.flat_map(book => book.definitions).filter(definition => definition.in_force.has(date))
   questions = books.flat_map(book => book.questions)
+  prove every definition in definitions {
+    is_during(date, definition.in_force) and any book in books { book.definitions.has(definition) }
+  }
+
   prove identical(records, Records { questions, definitions, rules, published })
   scope = checked_scope(questions, definitions, rules, published)
 
