@@ -42,17 +42,6 @@ pub proof fn only_unsettled_items_ask(rule: Rule, law: Law, job: Job) {
 
   pending_days_ask(rule.due.from, law, job, law.steps)
   unknown_has_a_reason(rule.when, job.facts, law.definitions)
-  if law.rules.first_where(
-    other => other.replaces.has(rule.id)
-      and truth_of(other.when, job.facts, law.definitions) == :unknown
-  ) is some(other) {
-    unknown_has_a_reason(other.when, job.facts, law.definitions)
-    prove every question: Id {
-      if rests_on(other.when, question, job.facts, law.definitions) {
-        condition_waits_for(other, question, law, job.facts)
-      }
-    }
-  }
 }
 
 // The employer is never asked for an answer that's been given.
@@ -61,9 +50,6 @@ pub proof fn nothing_is_asked_twice(rule: Rule, question: Id, law: Law, job: Job
 
   reasons_are_real(rule.when, question, job.facts, law.definitions)
   if not job.facts.answers.has(question) { return }
-  prove every other in law.rules { not condition_waits_for(other, question, law, job.facts) } by {
-    reasons_are_real(other.when, question, job.facts, law.definitions)
-  }
 
   days_ask_once(rule.due.from, question, law, job, law.steps)
 }

@@ -244,9 +244,7 @@ fn Knowledge.define(edit self, definition: Definition) {
 }
 
 pub fn Knowledge.verdict(self, condition: Condition) -> Verdict {
-  claim result.truth == truth_of(condition, @facts, @definitions) by {
-    unfold truth_of(condition, @facts, @definitions)
-  }
+  claim result.truth == truth_of(condition, @facts, @definitions)
 
   claim every question: Id {
     result.questions.has(question) == rests_on(condition, question, @facts, @definitions)

@@ -62,13 +62,7 @@ pub fn Timeline.new(law: Law, job: Job, known: Knowledge) -> Timeline {
     and identical(result.steps, law.steps)
 
   var timeline = Timeline { law, job, steps: proof_only([]), days: Map() }
-  for at, step in law.steps {
-    invariant identical(timeline.law, law)
-      and identical(timeline.job, job)
-      and identical(timeline.steps, law.steps[..at])
-
-    timeline.add(step, known)
-  }
+  for step in law.steps { timeline.add(step, known) }
 
   timeline
 }

@@ -49,7 +49,6 @@ pub fn check_unique(ids: [Id]) {
 
   var seen = Set<Id>()
   for at, id in ids {
-    invariant ids[..at].all_distinct(earlier => earlier)
     invariant every other: Id { seen.has(other) == ids[..at].has(other) }
 
     if seen.has(id) { fail Flaw.repeated(id) }
@@ -118,9 +117,6 @@ pub fn Scope.check_condition(self, record: Id, condition: Condition) -> List<Id>
   match condition {
     :all(parts) | :any(parts) => for at, part in parts {
       invariant every earlier in parts[..at] { @covers(earlier) }
-      invariant every term: Id {
-        used.has(term) == any earlier in parts[..at] { uses_term(earlier, term) }
-      }
 
       used += @check_condition(record, part)
     }

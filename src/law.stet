@@ -142,9 +142,6 @@ pub fn Law.rules_out_of_force(self) -> List<Rule> {
     }
 
     invariant every earlier in published[..at] { seen.has(earlier.id) }
-    invariant every lapsed in found {
-      published.has(lapsed) and every other in @rules { other.id != lapsed.id }
-    }
 
     invariant found.all_distinct(lapsed => lapsed.id)
 
@@ -192,8 +189,6 @@ fn checked_scope(
     scope.terms.has(term) == any definition in definitions { definition.id == term }
   }
 
-  prove every question in questions { scope.questions.get(question.id) == question }
-  prove every id, question in scope.questions { question.id == id and questions.has(question) }
   prove every condition: Condition { scope.covers(condition) == records.explain(condition) }
   prove every event: Event { scope.covers_event(event) == records.explain_event(event) }
   for rule in rules {

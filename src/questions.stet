@@ -197,9 +197,8 @@ pub fn Kind.sample_answers(self, criteria: [Criterion], start: Date) -> List<Ans
     } by {
       if before.first_where(sample => stands_for(sample, answer, criteria[..at], start))
           is some(sample) {
-        if meets(sample, criterion, start) == meets(answer, criterion, start) {
-          prove stands_for(sample, answer, criteria[..at + 1], start)
-        } else {
+        // If this criterion parts the answer from its sample, the turning point lies between them.
+        if meets(sample, criterion, start) != meets(answer, criterion, start) {
           prove criterion.turning_point(start) is some(point)
             and is_of_kind(point, self)
             and samples.has(point)

@@ -185,15 +185,7 @@ fn question_section(ranked: [OpenQuestion]) -> List<Text> {
     "",
     if ranked.is_empty() { "No questions are open." } else { "QUESTIONS, MOST USEFUL FIRST" },
   ]
-  for at, open in ranked {
-    invariant lines.size == 2 + 3 * at
-      and (lines[1] == "No questions are open.") == (ranked.size == 0)
-    invariant every before, asked in ranked[..at] {
-      lines[2 + 3 * before].ends_with(asked.question.text)
-    }
-
-    lines += question_lines(at + 1, open)
-  }
+  for at, open in ranked { lines += question_lines(at + 1, open) }
 
   lines
 }

@@ -89,13 +89,8 @@ fn Services.local_rulebooks(self, address: Str) -> List<Rulebook> {
       book.authority == areas[at] and book.authority != ids.national
     }
 
-    invariant every area in coverage.areas { areas.has(area) }
     invariant every book in books {
       every outer in book.within { areas.has(outer) }
-    }
-
-    invariant every book in books {
-      any get<Rulebook> returned some(sent) { identical(sent, book) }
     }
 
     area = areas[books.size]

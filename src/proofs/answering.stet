@@ -96,18 +96,10 @@ proof fn pending_days_ask(event: Event, law: Law, job: Job, steps: [Step]) {
   decreases steps.size
   claim asks_if_pending(event, law, job, steps)
 
-  if event is :answer(id) {
-    prove day_waits_for(event, id, law, job, steps) == not job.facts.answers.has(id)
-  }
-
   if event is :step(id) and steps.last() is some(step) {
     earlier = steps[..steps.size - 1]
     if step.id != id {
       pending_days_ask(event, law, job, earlier)
-      prove every question: Id {
-        day_waits_for(event, question, law, job, steps)
-          == day_waits_for(event, question, law, job, earlier)
-      }
     } else {
       when_step_is_pending(law, job, steps)
       prove every other in law.rules { asks_if_pending(:step(other.id), law, job, earlier) } by {
@@ -144,10 +136,7 @@ proof fn days_ask_once(event: Event, question: Id, law: Law, job: Job, steps: [S
       days_ask_once(:step(other.id), question, law, job, earlier)
     }
 
-    if step.rule is some(rule) {
-      reasons_are_real(rule.when, question, job.facts, law.definitions)
-      days_ask_once(rule.due.from, question, law, job, earlier)
-    }
+    if step.rule is some(rule) { days_ask_once(rule.due.from, question, law, job, earlier) }
   }
 }
 
@@ -241,7 +230,6 @@ proof fn same_truth(condition: Condition, definitions: [Definition], first: Job,
   }
 
   if condition is :negation(inner) { same_truth(inner, definitions, first, second) }
-  if condition is :answer(id, criterion) { prove uses_criterion(condition, id, criterion) }
   if condition is :term(id) and definitions.last() is some(last) {
     earlier = definitions[..definitions.size - 1]
     same_truth(if last.id == id { last.means } else { condition }, earlier, first, second)
