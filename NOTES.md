@@ -27,7 +27,8 @@
 - A duty is listed with no date, and the reason, if it counts from a step that isn't required or
   over days that its issuer's calendar doesn't cover.
 - A deadline counts from the day that its step was done, even if that step is left off. Otherwise,
-  if several rules replace the step, it counts from the earliest of them.
+  if several rules replace the step, it counts from the earliest of them, or in a tie, from the one
+  that was published first. It has no date until all of them have one.
 - A count of business days never includes the day that it starts from. A deadline in plain days, or
   of zero business days, isn't moved off a closed day.
 - Someone born on 29 February is a year older on 1 March in other years.
@@ -39,5 +40,6 @@
   refused, and so is a step that's done after today.
 - Records in force are refused if they overlap, refer to something that's missing, or form a circle
   of definitions, replacements or deadlines, even one that this job wouldn't reach.
+- A national rulebook that says it lies within an area is refused.
 - A call is tried three times, for 10 seconds each. Redirects aren't followed, and a reply may be up
   to 16 MiB, as the HTTP library has it.

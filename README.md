@@ -46,20 +46,59 @@ It exits with 0 for a checklist, 1 for a mistake in the job, 2 for a wrong optio
 service fails or can't be understood, 4 if the rules are inconsistent, and 5 if output was lost.
 
 ## What's proved
-- Every fetched rule that's in force on the start date is judged.
+These hold for every run that prints a checklist. It isn't proved that a run can't panic, but one
+that does prints nothing.
+
+**Duties**
+- Every fetched rule that's in force on the start date is judged, by definitions in force that day.
 - However the open questions are answered, a duty that's left off isn't owed, and one that's said
-  to apply is.
+  to apply is. What a limit, a choice, an age and a period mean is stated apart from the code.
 - A rule is replaced only by one in force that names it, and whose own condition is met.
-- A count of business days skips exactly the weekends and holidays of the calendar that it's given.
-  It gives no date only if that calendar doesn't cover the days.
-- Questions are in order of their count of the most items that one answer settles.
+- A duty awaits an answer only if the known facts leave its condition open, or that of a rule that
+  would replace it. Each part of a condition is judged alone.
+
+**Dates**
+- A count of business days skips exactly the weekends and holidays of the rulebook that has the
+  rule. It gives no date only if that calendar doesn't cover the days.
+- A deadline after a step counts from the day that the step was done, or else from the earliest of
+  the rules that replace it, or else from its own deadline. src/schedule.stet has the whole rule.
+- If a date supposes that a step is done on time, that step surely applies and isn't done yet.
+- Answering an open question never moves a date, or changes whether a decided duty applies.
+
+**Questions**
+- An item that isn't settled waits for at least one question, and never for one that's been
+  answered. No answers to other questions could settle it.
+- The questions listed are exactly the published ones that some item waits for.
+- Each one's counts are the fewest and the most items that any acceptable answer settles, and no
+  answer to any open question settles more than the first one could.
+
+**The page**
+- Each published rule has one entry, under the right section, with its title, date and source. A
+  section's entries are in order of date, and the questions are in their ranked order.
+- An entry has the line OVERDUE exactly if the duty surely applies, isn't done, and has a date before
+  today that supposes no unfinished step.
+- The page is for the job that was read and the rulebooks that were fetched. Those are the nation's
+  and one for each area that the local service named, or that one of those lies in.
+- The answers used are just those in the job, and a null is no answer.
+
+**Flawed records**
+- Apart from circles, records are refused exactly if they have a flaw: an id that's repeated or isn't
+  the publisher's, a reference to something that's missing, or a question of the wrong kind.
+
+## What's checked on every run
+- Records are refused for a circle only if it's really there. A library finds it, and its answer is
+  checked.
+- A term or a step is worked out before it's used. The same library chooses the order, and a wrong
+  one would be a panic and not a wrong checklist.
 
 ## What's only tested
-- The helpers that those proofs rely on: whether one answer meets one criterion, whether a date is
-  in a period, and the names of the weekdays.
-- That nothing awaits an answer once all are given, and the counts of what a question settles.
-- Choosing the issuer's calendar, and following deadlines through other steps and replacements.
-- Reading the job, finding the areas, fetching and checking the records, and printing the page.
+- That every circle is found, and that the library's order always works.
+- Reading JSON, including a number's digits. That a valid job is accepted, and that one with an
+  unknown question or step is refused.
+- The requests that are sent, retries, failures of the services, exit codes and today's date.
+- The page's other words: its first lines, the names of sections and weekdays, why a duty is left
+  off, how a deadline is described, the warnings, which answers an entry says it needs, and the
+  sentences that give a question's counts and say how to answer it.
 
 Ranking tries each kind of answer to each open question, so its time grows with the square of the
 number of rules. It took about 2 seconds for 2,000 rules, and 50 for 10,000.

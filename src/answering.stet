@@ -6,10 +6,10 @@ import ./conditions {
   unknown_has_a_reason, uses_criterion,
 }
 import ./duties { condition_waits_for, duty_waits_for, has_replacer, truth_of_duty }
-import ./questions { Answer, Criterion, meets }
 import ./ids { Id }
 import ./job { Job }
 import ./law { Law, Step, is_step_among }
+import ./questions { Answer, Criterion, meets }
 import ./records { Event, Rule }
 import ./schedule { Day, day_of, day_of_replacement, day_waits_for, deadline_of }
 

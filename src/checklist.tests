@@ -1,6 +1,6 @@
+import ./calendar { Period }
 import ./flaws { Flaw }
 import ./helpers { asks, books, expired, facts, id, id_set, rule, start }
-import ./calendar { Period }
 import ./records { Event }
 import ./samples { Sketches, answer_groups, job_of, law_of }
 

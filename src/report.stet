@@ -2,15 +2,15 @@
 import printf
 import time { Date }
 import ./calendar { Weekday, weekday_on }
-import ./duties { truth_of_duty }
-import ./schedule { deadline_of }
 import ./checklist { Item, assemble, is_item_for }
 import ./deadlines { Due }
+import ./duties { truth_of_duty }
 import ./ids { Id }
 import ./job { Job }
 import ./law { Law }
 import ./ranking { OpenQuestion, rank_questions }
 import ./records { Deadline, Rule }
+import ./schedule { deadline_of }
 
 table Section | heading: Str                    | mark: Str {
   to_do       | "TO DO"                         | "[ ]"

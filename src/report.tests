@@ -1,5 +1,5 @@
-import ./helpers { asks, books, date, expired, facts, id, rule, start }
 import ./conditions { Condition }
+import ./helpers { asks, books, date, expired, facts, id, rule, start }
 import ./records { Event, Offset }
 import ./samples { Sketches, job_of, law_of }
 
