@@ -55,6 +55,27 @@ test "a duty that may not apply, or whose clock hasn't started, isn't called ove
   expect page.contains("This date has passed.") and not page.contains("OVERDUE")
 }
 
+test "a finished replacement makes a duty overdue, though another was due on the same day" {
+  page = page_of(
+    [
+      rule("report", from: :step(id("register")), plus: :days(2)),
+      rule("register"),
+      rule("town/enrol", plus: :days(-9), replaces: ["register"]),
+      rule("town/licence", plus: :days(-9), replaces: ["register"]),
+    ],
+    Job {
+      facts: facts(),
+      done: Map.of_pairs([(id(each("town/enrol", "town/licence")), date("2027-02-20"))]),
+    },
+  )
+  expect page.contains("""
+    [ ] Mon 2027-02-22  Do report
+        Due 2 days after "Do register".
+        OVERDUE.
+        Source
+    """)
+}
+
 test "a date that may move, or is missing, is explained" {
   report = rule("report", from: :step(id("tax")))
   expect page_of([report, rule("tax")]).contains(`moves unless you do "Do tax" on its due date`)
