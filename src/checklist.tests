@@ -113,6 +113,21 @@ fn model_day(strands: [Strand], at: Int) -> Int? {
   if strands[at].is_met and not strands[at].is_lapsed { model_deadline(strands, at) } else { none }
 }
 
+// A date is said to hang on an unfinished step exactly if putting off all such steps would move it.
+fn expect_true_warnings(law: Law, job: Job) {
+  items = assemble(law, job)
+  var put_off = job
+  for item in items {
+    if item.status is :applies and item.done is none { put_off.done[item.rule.id] = day(100) }
+  }
+
+  for at, later in assemble(law, put_off) {
+    if items[at].due is :on(date, assuming) {
+      expect (assuming is none) == (later.due == :on(date, none))
+    }
+  }
+}
+
 fn expect_model_dates(strands: [Strand]) {
   var rules = List<Rule>(), job = Job { facts: facts() }, has_circle = false
   for at, strand in strands {
@@ -133,6 +148,8 @@ fn expect_model_dates(strands: [Strand]) {
     due: Date? = if item.due is :on(date, _) { date } else { none }
     expect due == model_deadline(strands, at).map(offset => day(offset))
   }
+
+  expect_true_warnings(law, job)
 
   // Duties can't all vanish by replacing each other.
   expect items.any(item => item.status is :applies)
@@ -160,5 +177,21 @@ test "so is every way to link three steps" {
         done: none,
       }
     }))
+  }
+}
+
+// Generated tangles seldom tie. Here r4 counts from r0, which r1 and r2 replace, and r3 replaces
+// any of those three. Each replacement is due on one of two days, and may be done on either.
+test "so is every race between replacements" {
+  plain = Strand { from: none, days: 0, replaces: none, is_met: true, is_lapsed: false, done: none }
+  targets: List<Place> = [0, 0, each(0, 1, 2)]
+  finishes: List<Days?> = [none, 0, 1]
+  for timings in 0..216 {
+    replacements = List.filled_by(3, at => {
+      timing = timings / 6.pow(at) % 6
+      Strand { ..plain, replaces: targets[at], days: timing % 2, done: finishes[timing / 2] }
+    })
+
+    expect_model_dates([plain] + replacements + [Strand { ..plain, from: 0 }])
   }
 }
