@@ -27,8 +27,8 @@
 - A duty is listed with no date, and the reason, if it counts from a step that isn't required or
   over days that its issuer's calendar doesn't cover.
 - A deadline counts from the day that its step was done, even if that step is left off. Otherwise,
-  if several rules replace the step, it counts from the earliest of them, or in a tie, from the one
-  that was published first. It has no date until all of them have one.
+  if several rules replace the step, it counts from the earliest of them, or in a tie, from one
+  that's done, or else the one that was published first. It has no date until all of them have one.
 - A count of business days never includes the day that it starts from. A deadline in plain days, or
   of zero business days, isn't moved off a closed day.
 - Someone born on 29 February is a year older on 1 March in other years.

@@ -186,7 +186,7 @@ fn Timeline.own_day(self, step: Step, known: Knowledge) -> Due {
   }
 }
 
-// The earlier of two days isn't known until both are.
+// The earlier of two days isn't known until both are. In a tie, a finished step comes first.
 fn earlier(take first: Due?, take second: Due) -> Due {
   claim result.day() == earlier_of(first.map(due => due.day()), second.day())
   claim every question: Id {
@@ -199,6 +199,7 @@ fn earlier(take first: Due?, take second: Due) -> Due {
     if edit best is :awaits(questions) { questions.add_all(more) } else { return second }
   }
 
-  :on(best_date, _) = best else return best
-  if second is :on(date, _) and date >= best_date { best } else { second }
+  :on(best_date, best_assuming) = best else return best
+  :on(date, assuming) = second else return second
+  if (date, assuming is not none) < (best_date, best_assuming is not none) { second } else { best }
 }

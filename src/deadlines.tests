@@ -91,7 +91,7 @@ test "a date waits for all that any replacement waits for" {
     == :awaits(id_set(["drives", "payday"]))
 }
 
-test "of two replacements on one day, the first that was published counts" {
+test "of two unfinished replacements on one day, the first that was published counts" {
   rules = [
     report,
     rule("register"),

@@ -83,12 +83,18 @@ pub spec fn day_of_replacement(replacers: [Rule], law: Law, job: Job, steps: [St
   }
 }
 
-// It isn't known until both are, and has no date if either has none. A tie goes to the first.
+// It isn't known until both are, and has no date if either has none. A tie goes to a day that
+// supposes no unfinished step, since nothing can then move it, and otherwise to the first.
 pub spec fn earlier_of(first: Day?, second: Day) -> Day {
   day = first else return second
   if second is :pending { return :pending }
-  :on(best, _) = day else return day
-  if second is :on(date, _) and time.epoch_day(date) >= time.epoch_day(best) { day } else { second }
+  :on(best, best_assuming) = day else return day
+  :on(date, assuming) = second else return second
+  if date == best {
+    return if assuming is none and best_assuming is not none { second } else { day }
+  }
+
+  if time.epoch_day(date) < time.epoch_day(best) { second } else { day }
 }
 
 // The event's day is pending, and this question is a reason for that.
