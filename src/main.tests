@@ -158,6 +158,13 @@ test "an area whose rules can't be fetched isn't taken to have none" {
   })
 }
 
+test "a local service that's been shut down isn't blamed on the address" {
+  with_services(() => {
+    set_peer("local", :status(410))
+    expect_refusal(run_command("job"), 3, "can't get the workplace's areas")
+  })
+}
+
 test "a rulebook that's cut short, misspelled or someone else's is refused" {
   town = book_json(published()[1])
   body = each(
