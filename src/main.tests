@@ -165,6 +165,23 @@ test "a local service that's been shut down isn't blamed on the address" {
   })
 }
 
+// An error's body may have a code of its own, which mustn't be taken for the status.
+test "the job is blamed only for a 404 to its address, and the service for any other error" {
+  (service, path) = each(("local", "/"), ("local", "/areas/town"), ("national", "/"))
+  body = each("", `{"code": "404", "error": {"code": "404"}}`, `{"code": "no_such_address"}`)
+  headers: List<(Text, Text)> = [("content-type", "application/json")]
+  with_services(() => {
+    for status in 300..600 {
+      set_peer_behavior(service, Behavior { path, response: :status(status), headers, body })
+      if (service, path, status) == ("local", "/", 404) {
+        expect_refusal(run_command("job"), 1, "the local service doesn't know")
+      } else {
+        expect_refusal(run_command("job"), 3, "can't get")
+      }
+    }
+  })
+}
+
 test "a rulebook that's cut short, misspelled or someone else's is refused" {
   town = book_json(published()[1])
   body = each(
