@@ -121,7 +121,7 @@ fn fetch_rulebook(service: web.Client, path: Url, authority: Name) -> Rulebook {
 // that changes what a rule means.
 fn get<T: Json + Owned>(service: web.Client, path: Url, what: Str) -> T? {
   reply = service.get_json<json.RawJson>(path) catch e {
-    if e.cause is :missing { return none }
+    if e.code == "404" { return none }  // The cause `:missing` would include a 410.
     fail FetchError.unavailable(what, e.operator_message())
   }
 
