@@ -76,7 +76,7 @@ that does prints nothing.
 - Each published rule has one entry, under the right section, with its title, date and source. A
   section's entries are in order of date, and the questions are in their ranked order.
 - An entry has the line OVERDUE exactly if the duty surely applies, isn't done, and has a date before
-  today that supposes no unfinished step.
+  today that supposes no unfinished step. Today is `--today`, or else the date read from the clock.
 - The page is for the job that was read and the rulebooks that were fetched. They include the
   nation's, and one for each area that the local service named, or that one of those lies in.
 - The answers used are just those in the job, and a null is no answer.
@@ -96,7 +96,7 @@ that does prints nothing.
 - Reading JSON, including a number's digits. That a valid job is accepted, and that one with an
   unknown question or step is refused.
 - The requests that are sent, and that no other area's rules are fetched. Retries, failures of the
-  services, exit codes and today's date.
+  services, exit codes, and reading the date from the clock in the local time zone.
 - The page's other words: its first lines, the names of sections and weekdays, why a duty is left
   off, how a deadline is described, the warnings, which answers an entry says it needs, and the
   sentences that give a question's counts and say how to answer it.

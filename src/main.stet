@@ -57,8 +57,9 @@ fn run(options: Options) {
               and any JobFile.checked(read, against, _) returned job {
                 identical(read, file)
                   and identical(against, law)
-                  and any report.render(_, shown_law, shown_job, _) returned page {
-                    identical(shown_law, law)
+                  and any report.render(shown_address, shown_law, shown_job, _) returned page {
+                    shown_address == address
+                      and identical(shown_law, law)
                       and identical(shown_job, job)
                       and printed == page.bytes
                   }
@@ -66,6 +67,12 @@ fn run(options: Options) {
           }
       }
     }
+  }
+
+  // What's overdue, and what can be done already, go by --today or else by the local date.
+  claim before report.render(_, _, _, day) {
+    (options.today == day or options.today is none and local_date returned day)
+      and any JobFile.checked(_, _, checked_on) returned _ { checked_on == day }
   }
 
   claim if succeeds { io.write_stdout returned _ }

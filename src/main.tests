@@ -1,7 +1,7 @@
 // These tests run the real main against fakes of the two services. Each begins on 2027-03-01.
 import server/scenarios {
   Behavior, CommandResult, FakeResponse, PeerRequest, Peers, checkpoint, peer_address, run_command,
-  set_peer, set_peer_behavior, start_command,
+  set_peer, set_peer_behavior, start_command, wait,
 }
 import ./helpers { asks, books, id, rule }
 import ./records { Rulebook }
@@ -60,8 +60,9 @@ fn job_json(answers: Str = `{"national/food": true}`, at: Str = address) -> Text
   "\{\"address\": \"{at}\", \"start_date\": \"2027-03-01\", \"answers\": {answers}\}"
 }
 
-fn with_services(scene: fn()) {
+fn with_services(scene: fn(), time_zone: Str = "UTC0") {
   variables: [Str] = [
+    "TZ={time_zone}",
     "NATIONAL_URL={peer_address("national")}",
     "LOCAL_URL={peer_address("local")}",
   ]
@@ -117,6 +118,26 @@ test "it prints the checklist from every area that covers the workplace" {
     expect run_command("-", input: job_json()) == CommandResult { stdout: checklist }
     expect not run_command("job --today 2027-02-26").stdout.contains("OVERDUE")
   })
+}
+
+test "today is the date where the employer is, and not the start date" {
+  now = time.parse("2027-03-03T10:30:00Z") else panic("that's a time")
+  (time_zone, today) =
+    each(("UTC0", "Wed 2027-03-03"), ("WEST+11", "Tue 2027-03-02"), ("EAST-14", "Thu 2027-03-04"))
+  with_services(() => {
+    wait(now - Clock.now())
+    page = run_command("job").stdout
+    expect page.starts_with("First hire checklist, as of {today}\n")
+    expect page.contains("\nStart date: Mon 2027-03-01\n")
+    expect page.contains("Do licence\n    Due on the start date.\n    This date has passed.\n")
+  }, time_zone)
+}
+
+test "a time zone that's unknown is refused, unless the date is given" {
+  with_services(() => {
+    expect_refusal(run_command("job"), 2, "can't tell the date without --today")
+    expect run_command("job --today 2027-03-01") == CommandResult { stdout: checklist }
+  }, time_zone: "Atlantis/Harbour")
 }
 
 test "whatever fails, there's the whole checklist or none" {
