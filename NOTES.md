@@ -41,5 +41,7 @@
 - Records in force are refused if they overlap, refer to something that's missing, or form a circle
   of definitions, replacements or deadlines, even one that this job wouldn't reach.
 - A national rulebook that says it lies within an area is refused.
-- A call is tried three times, for 10 seconds each. Redirects aren't followed, and a reply may be up
-  to 16 MiB, as the HTTP library has it.
+- A call is tried up to three times, for 10 seconds each, if it times out, its connection fails or
+  it gets a 429, 500, 502, 503 or 504. It waits as Retry-After asks, and gives up if that would take
+  over 36 seconds in all. A reply that can't be understood isn't asked for again. Redirects aren't
+  followed, and a reply may be up to 16 MiB, as the HTTP library has it.

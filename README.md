@@ -83,7 +83,9 @@ that does prints nothing.
 
 **Flawed records**
 - Apart from circles, records are refused exactly if they have a flaw: an id that's repeated or isn't
-  the publisher's, a reference to something that's missing, or a question of the wrong kind.
+  the publisher's, or a condition or a deadline that refers to something that's missing or to a
+  question of the wrong kind. Rules and definitions that aren't in force are checked only for their
+  publisher. An id in `replaces` isn't checked, so a misspelled one replaces nothing.
 
 ## What's checked on every run
 - Records are refused for a circle only if it's really there. A library finds it, and its answer is
@@ -101,5 +103,7 @@ that does prints nothing.
   off, how a deadline is described, the warnings, which answers an entry says it needs, and the
   sentences that give a question's counts and say how to answer it.
 
-Ranking tries each kind of answer to each open question, so its time grows with the square of the
-number of rules. It took about 2 seconds for 2,000 rules, and 50 for 10,000.
+Ranking works out the whole checklist for each kind of answer to each open question. With plain
+conditions, its time grows with the square of the number of rules: about 2 seconds for 2,000 rules,
+and 50 for 10,000. It grows with the cube if definitions build on each other and each adds an open
+question: about 1 second for a chain of 250, and 8 for 500.
