@@ -7,6 +7,17 @@
   one answer would settle. Should the number that's settled whatever the answer come first?
 - A deadline may count from a step that isn't done yet. It's then counted from that step's own
   deadline, with a warning that it moves. Should it have no date until the step is done?
+- If several rules replace a step, should finishing one of them fix the date at once? Now the others
+  still count. If one of those has no date, the duty that follows has none. If one is unfinished and
+  was due earlier, the duty is dated from it, and is never OVERDUE until that one is done too.
+- If a step and its replacement are both done, which one does a deadline count from? Now it's the
+  step, though it's left off, so doing it late moves the date and can clear an OVERDUE. Counting
+  from the replacement would mean no date while it's unknown whether the replacement applies.
+- Should a `replaces` that names no rule of an authority that was fetched be refused as a
+  misspelling? Now it has no effect, so both duties are listed. Refusing it would also stop every
+  checklist when an authority withdraws a rule that another still names.
+- How many records and areas must it handle? There's no limit now. README.md has ranking's times,
+  and a local service that names a new enclosing area in every rulebook is followed without end.
 
 ## Rules that must always hold
 1. A duty is left off my checklist only when known facts rule it out. Something that I haven't
@@ -32,7 +43,8 @@
 - A count of business days never includes the day that it starts from. A deadline in plain days, or
   of zero business days, isn't moved off a closed day.
 - Someone born on 29 February is a year older on 1 March in other years.
-- A duty is OVERDUE only if it surely applies and its date can't move. Other past dates are noted.
+- A duty is OVERDUE only if it surely applies and its date supposes no unfinished step. Other past
+  dates are noted.
 - An item is settled once it's left off or done, or it applies and its date needs no more answers.
 - Tied questions go by how many items they surely settle, then by how many wait for them, and then
   in the order that they were published.
