@@ -95,6 +95,7 @@ that does prints nothing.
 
 ## What's only tested
 - That every circle is found, and that the library's order always works.
+- That a date is said to move exactly when putting off the unfinished steps would move it.
 - Reading JSON, including a number's digits. That a valid job is accepted, and that one with an
   unknown question or step is refused.
 - The requests that are sent, and that no other area's rules are fetched. Retries, failures of the
