@@ -1,4 +1,5 @@
 import ./calendar { Period }
+import ./conditions { Condition, Truth }
 import ./flaws { Flaw }
 import ./helpers { asks, books, expired, facts, id, id_set, rule, start }
 import ./records { Event }
@@ -56,30 +57,50 @@ test "no later answer overturns the checklist, and all of them settle it" (
 type Place = Int where 0 <= it < 4
 type Days = Int where -3 <= it <= 3
 
-// Any of the four rules may count from any, or replace any. `done` is a number of days from the
-// start.
+// Any of the four rules may count from any, or replace any. `truth` is that of its condition, and
+// `done` is a number of days from the start.
 data Strand {
-  from: Place?,
-  days: Days,
-  replaces: Place?,
-  is_met: Bool,
-  is_lapsed: Bool,
-  done: Days?,
+  from: Place? = none,
+  days: Days = 0,
+  replaces: Place? = none,
+  also_replaces: Place? = none,
+  truth: Truth = :yes,
+  is_lapsed: Bool = false,
+  done: Days? = none,
 }
+
+// Each place has its own open question.
+const unknowns: List<(Text, Condition)> = [
+  ("drives", asks("drives")),
+  ("hours", :answer(id("hours"), :at_least(20))),
+  ("trade", :answer(id("trade"), :one_of(["cafe"]))),
+  ("born", :answer(id("born"), :years_ago_at_least(18))),
+]
+
+fn question_at(at: Int) -> Id { id(unknowns[at].0) }
 
 fn step_name(at: Int) -> Text { "r{at}" }
 
 fn day(offset: Int) -> Date { start.plus_days(offset) else panic("that's near the start") }
 
 fn Strand.rule(self, at: Int) -> Rule {
+  replaced = [@replaces, @also_replaces].filter_map(step => step_name(try step))
   rule(
     step_name(at),
-    asks(if @is_met { "food" } else { "nights" }),
+    match @truth {
+      :yes => asks("food")
+      :no => asks("nights")
+      :unknown => unknowns[at].1
+    },
     if @from is some(step) { Event.step(id(step_name(step))) } else { Event.start },
     :days(@days),
-    if @replaces is some(step) { [step_name(step)] } else { [] },
+    replaced.map(name => name[..]),
     if @is_lapsed { expired } else { Period {} },
   )
+}
+
+fn Strand.names(self, at: Int) -> Bool {
+  not @is_lapsed and (@replaces == at or @also_replaces == at)
 }
 
 // A walk that's longer than there are rules has gone round a circle.
@@ -87,30 +108,69 @@ fn can_walk(strands: [Strand], at: Int, length: Int) -> Bool {
   if length == 0 { return true }
   for next, other in strands {
     counts_from_it = not strands[at].is_lapsed and strands[at].from == next
-    is_replaced_by_it = not other.is_lapsed and other.replaces == at
-    if (counts_from_it or is_replaced_by_it) and can_walk(strands, next, length - 1) { return true }
+    if (counts_from_it or other.names(at)) and can_walk(strands, next, length - 1) { return true }
   }
 
   false
 }
 
-fn model_deadline(strands: [Strand], at: Int) -> Int? {
-  step = strands[at].from else return strands[at].days
-  (try model_day(strands, step)) + strands[at].days
+// A day that may be missing, and the questions that it awaits.
+data Reckoning { day: Int? = none, awaits: List<Id> = [] }
+
+fn model_deadline(strands: [Strand], at: Int) -> Reckoning {
+  step = strands[at].from else return Reckoning { day: strands[at].days }
+  event = model_day(strands, step)
+  Reckoning { ..event, day: event.day.map(offset => offset + strands[at].days) }
 }
 
-fn model_day(strands: [Strand], at: Int) -> Int? {
-  if strands[at].done is some(done) { return done }
-
-  var days = List<Int>()
+// All that's been done in the step's place, by each chain of replacements that isn't ruled out,
+// with the questions that decide whether it counts.
+fn model_finishes(strands: [Strand], at: Int) -> List<(Int, List<Id>)> {
+  var finishes = List<(Int, List<Id>)>()
+  if strands[at].done is some(done) { finishes.push((done, [])) }
   for next, other in strands {
-    if other.replaces == at and other.is_met and not other.is_lapsed {
-      days.push(try model_day(strands, next))
+    if not other.names(at) or other.truth == :no { continue }
+    own: List<Id> = if other.truth == :unknown { [question_at(next)] } else { [] }
+    for (done, questions) in model_finishes(strands, next) {
+      finishes.push((done, own + questions))
     }
   }
 
-  if not days.is_empty() { return days.min() }
-  if strands[at].is_met and not strands[at].is_lapsed { model_deadline(strands, at) } else { none }
+  finishes
+}
+
+fn model_day(strands: [Strand], at: Int) -> Reckoning {
+  finishes = model_finishes(strands, at)
+  first = finishes.filter(each => each.1.is_empty()).map(each => each.0).min()
+    else return model_unfinished_day(strands, at)
+  awaits = finishes.filter(each => each.0 < first).flat_map(each => each.1)
+  if awaits.is_empty() { Reckoning { day: first } } else { Reckoning { awaits } }
+}
+
+fn model_unfinished_day(strands: [Strand], at: Int) -> Reckoning {
+  var days = List<Reckoning>(), is_replaced = false
+  for next, other in strands {
+    if not other.names(at) { continue }
+    if other.truth == :unknown { days.push(Reckoning { awaits: [question_at(next)] }) }
+    if other.truth == :yes {
+      days.push(model_day(strands, next))
+      is_replaced = true
+    }
+  }
+
+  if not is_replaced {
+    days.push(match strands[at].truth {
+      :yes if not strands[at].is_lapsed => model_deadline(strands, at)
+      :unknown if not strands[at].is_lapsed => Reckoning { awaits: [question_at(at)] }
+      else => Reckoning {}
+    })
+  }
+
+  if days.any(each => each.day is none) {
+    return Reckoning { awaits: days.flat_map(each => each.awaits) }
+  }
+
+  Reckoning { day: days.filter_map(each => each.day).min() }
 }
 
 // A date is said to hang on an unfinished step exactly if putting off all such steps would move it.
@@ -146,20 +206,24 @@ fn expect_model_dates(strands: [Strand]) {
   for item in items {
     at = rules.find(item.rule) else panic("each item is one of the rules")
     due: Date? = if item.due is :on(date, _) { date } else { none }
-    expect due == model_deadline(strands, at).map(offset => day(offset))
+    awaits = if item.due is :awaits(questions) { questions } else { Set<Id>() }
+    expected = model_deadline(strands, at)
+    expect due == expected.day.map(offset => day(offset))
+    expect awaits == Set.of(expected.awaits)
   }
 
   expect_true_warnings(law, job)
 
   // Duties can't all vanish by replacing each other.
-  expect items.any(item => item.status is :applies)
-    == strands.any(strand => strand.is_met and not strand.is_lapsed)
+  in_force = strands.filter(strand => not strand.is_lapsed)
+  expect items.any(item => not is_left_off(item.status))
+    == in_force.any(strand => strand.truth != :no)
 }
 
 test "any tangle of steps is refused as a circle, or dated as a plain model dates it" (
   strands: [Strand; 4],
 ) {
-  expect_model_dates(strands)
+  expect_model_dates(strands.map(strand => Strand { ..strand, also_replaces: none }))
 }
 
 // Generated tangles are mostly circles, so this tries all the ways to link three rules.
@@ -168,14 +232,7 @@ test "so is every way to link three steps" {
   for links in 0..4096 {
     expect_model_dates(List.filled_by(3, at => {
       choice = links >> (4 * at)
-      Strand {
-        from: places[choice & 3],
-        days: at + 1,
-        replaces: places[(choice >> 2) & 3],
-        is_met: true,
-        is_lapsed: false,
-        done: none,
-      }
+      Strand { from: places[choice & 3], days: at + 1, replaces: places[(choice >> 2) & 3] }
     }))
   }
 }
@@ -183,7 +240,7 @@ test "so is every way to link three steps" {
 // Generated tangles seldom tie. Here r4 counts from r0, which r1 and r2 replace, and r3 replaces
 // any of those three. Each replacement is due on one of two days, and may be done on either.
 test "so is every race between replacements" {
-  plain = Strand { from: none, days: 0, replaces: none, is_met: true, is_lapsed: false, done: none }
+  plain = Strand {}
   targets: List<Place> = [0, 0, each(0, 1, 2)]
   finishes: List<Days?> = [none, 0, 1]
   for timings in 0..216 {
@@ -193,5 +250,40 @@ test "so is every race between replacements" {
     })
 
     expect_model_dates([plain] + replacements + [Strand { ..plain, from: 0 }])
+  }
+}
+
+// Here r4 counts from r0, and each of r1 to r3 replaces one or two of those before it. So there are
+// no circles, and a rule may stand in for r0 by two different chains.
+test "so is any race to finish a step, whatever is known of the replacements" (
+  strands: [Strand; 4],
+) {
+  var race = strands.map(strand => Strand { ..strand, from: none })
+  for at, strand in strands {
+    race[at].replaces = if at > 0 { (strand.replaces else 0) % at } else { none }
+    race[at].also_replaces = if at > 0 and strand.also_replaces is some(step) {
+      step % at
+    } else {
+      none
+    }
+  }
+
+  expect_model_dates(race + [Strand { from: 0 }])
+}
+
+// Generated races seldom have several open questions. Here r1 and r2 replace r0, and r3 replaces
+// one or two of those three. Each may be done, and each replacement's condition may be open.
+test "so is every order of finishing, with every mix of open questions" {
+  (replaces, also_replaces): (Place, Place?) = each((1, none), (1, 0), (1, 2))
+  finishes: List<Days?> = [none, 0, 1, 2]
+  for mix in 0..2048 {
+    var race = List.filled_by(4, at => Strand {
+      replaces: if at > 0 { 0 } else { none },
+      truth: if at > 0 and (mix >> (7 + at)) & 1 == 1 { :unknown } else { :yes },
+      done: finishes[(mix >> (2 * at)) & 3],
+    })
+
+    race[3] = Strand { ..race[3], replaces, also_replaces }
+    expect_model_dates(race + [Strand { from: 0 }])
   }
 }

@@ -155,3 +155,21 @@ pub proof fn firm_dates_follow_finished_steps(rule: Rule, law: Law, job: Job) {
 
   days_are_grounded(rule.due.from, law, job, law.steps)
 }
+
+// Once a deadline counts from a finished step, recording another step as done on the same day or
+// later never moves it.
+pub proof fn later_steps_move_nothing(rule: Rule, law: Law, job: Job, later: Job, since: Date) {
+  require rule.due.from is :step(_)
+    and day_of(rule.due.from, law, job, law.steps) == :on(since, none)
+  require adds_steps_since(later, job, since)
+  claim deadline_of(rule, law, later) == deadline_of(rule, law, job)
+}
+
+// `later` is the same job, perhaps with more steps done, but none of those before this day.
+spec fn adds_steps_since(later: Job, job: Job, since: Date) -> Bool {
+  identical(later.facts, job.facts)
+    and (every id, date in job.done { later.done.get(id) == date })
+    and every id, date in later.done {
+      job.done.has(id) or time.epoch_day(since) <= time.epoch_day(date)
+    }
+}
