@@ -7,12 +7,6 @@
   one answer would settle. Should the number that's settled whatever the answer come first?
 - A deadline may count from a step that isn't done yet. It's then counted from that step's own
   deadline, with a warning that it moves. Should it have no date until the step is done?
-- If several rules replace a step, should finishing one of them fix the date at once? Now the others
-  still count. If one of those has no date, the duty that follows has none. If one is unfinished and
-  was due earlier, the duty is dated from it, and is never OVERDUE until that one is done too.
-- If a step and its replacement are both done, which one does a deadline count from? Now it's the
-  step, though it's left off, so doing it late moves the date and can clear an OVERDUE. Counting
-  from the replacement would mean no date while it's unknown whether the replacement applies.
 - Should a `replaces` that names no rule of an authority that was fetched be refused as a
   misspelling? Now it has no effect, so both duties are listed. Refusing it would also stop every
   checklist when an authority withdraws a rule that another still names.
@@ -29,6 +23,9 @@
 5. A deadline that depends on another step counts from that step, or from the one that replaces it.
 6. The first question that I'm asked is the one that could settle the most items.
 7. If some of the rules can't be fetched or understood, I get an error and never a shorter checklist.
+8. Once a deadline counts from a finished step, recording another step as done on the same day or
+   later never moves it.
+9. Answering an open question never moves a date that I've been given.
 
 ## Other rules
 - A rule that only might be replaced stays on the checklist, awaiting an answer.
@@ -37,9 +34,16 @@
 - Each part of a condition is judged alone, so "x or not x" waits for x.
 - A duty is listed with no date, and the reason, if it counts from a step that isn't required or
   over days that its issuer's calendar doesn't cover.
-- A deadline counts from the day that its step was done, even if that step is left off. Otherwise,
-  if several rules replace the step, it counts from the earliest of them, or in a tie, from one
-  that's done, or else the one that was published first. It has no date until all of them have one.
+- A step is finished on the earliest day on which it, or a rule that replaces it, was done, even if
+  it's left off. A replacement counts only if it's in force and its own condition is met, and its
+  own replacements count in the same way. Deadlines count from that day, with no warning that they
+  move, and unfinished replacements have no say.
+- If something was done on a still earlier day, and open questions decide whether it counts, the
+  deadline has no date and awaits those questions. Each chain of replacements that leads to it is
+  judged alone, so it awaits the open conditions on all of them.
+- Until a step is surely finished, a deadline counts from the step's own deadline, with a warning
+  that it moves. If rules replace the step, it counts from the earliest of them, or in a tie from the
+  one that was published first, and has no date until all of them have one.
 - A count of business days never includes the day that it starts from. A deadline in plain days, or
   of zero business days, isn't moved off a closed day.
 - Someone born on 29 February is a year older on 1 March in other years.

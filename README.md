@@ -60,8 +60,12 @@ that does prints nothing.
 **Dates**
 - A count of business days skips exactly the weekends and holidays of the rulebook that has the
   rule. It gives no date only if that calendar doesn't cover the days.
-- A deadline after a step counts from the day that the step was done, or else from the earliest of
-  the rules that replace it, or else from its own deadline. src/schedule.stet has the whole rule.
+- A deadline after a finished step counts from the first day on which that step, or a rule that
+  surely replaces it, was done. If something that may count was done earlier, it awaits the
+  questions that decide that. After an unfinished step, it counts from the earliest of the rules
+  that replace it, or else from its own deadline. src/schedule.stet has the whole rule.
+- Once a deadline counts from a finished step, recording other steps as done on the same day or
+  later never moves it.
 - If a date supposes that a step is done on time, that step surely applies and isn't done yet.
 - Answering an open question never moves a date, or changes whether a decided duty applies.
 
@@ -107,4 +111,5 @@ that does prints nothing.
 Ranking works out the whole checklist for each kind of answer to each open question. With plain
 conditions, its time grows with the square of the number of rules: about 2 seconds for 2,000 rules,
 and 50 for 10,000. It grows with the cube if definitions build on each other and each adds an open
-question: about 1 second for a chain of 250, and 8 for 500.
+question: about 1 second for a chain of 250, and 8 for 500. So it does for such a chain of
+replacements whose last is done.

@@ -1,6 +1,7 @@
 // What answering a question can and can't do to the checklist. Only claims use this module.
 part proofs/answering
 
+import time { Date }
 import ./conditions {
   Condition, Definition, Facts, part_count, reasons_are_real, rests_on, truth_of,
   unknown_has_a_reason, uses_criterion,
@@ -11,7 +12,10 @@ import ./job { Job }
 import ./law { Law, Step, is_step_among }
 import ./questions { Answer, Criterion, meets }
 import ./records { Event, Rule }
-import ./schedule { Day, day_of, day_of_replacement, day_waits_for, deadline_of }
+import ./schedule {
+  Day, day_of, day_of_replacement, day_waits_for, deadline_of, finish_of, finish_waits_for,
+  first_finish, is_before, is_no_later, may_count_before, may_finish_before,
+}
 
 // It's left off or done, or it applies and its date needs no more answers.
 pub spec fn is_settled(rule: Rule, law: Law, job: Job) -> Bool {

@@ -2,12 +2,15 @@
 import time { Date }
 import ./conditions { Knowledge, truth_of }
 import ./duties { condition_waits_for, has_replacer }
+import ./finishes { Finish }
 import ./ids { Id }
 import ./job { Job }
 import ./law { Law, Step, is_step_among }
 import ./records { Event, Rule }
 import ./schedule {
-  Day, counted_from, day_of, day_of_replacement, day_waits_for, deadline_of, earlier_of, projected,
+  Day, counted_from, counting_waits_for, day_of, day_of_replacement, day_waits_for, deadline_of,
+  earlier_of, finish_of, finish_waits_for, first_finish, is_before, may_count_before,
+  may_finish_before, projected,
 }
 
 pub type Due =
@@ -42,6 +45,19 @@ spec fn is_day_of(due: Due, event: Event, law: Law, job: Job, steps: [Step]) -> 
   }
 }
 
+spec fn is_finish_of(finish: Finish, id: Id, law: Law, job: Job, steps: [Step]) -> Bool {
+  finish.sure == finish_of(id, law, job, steps)
+    and (every limit: Date {
+      is_before(finish.possible, limit) == may_finish_before(id, limit, law, job, steps)
+    })
+    and every limit: Date {
+      every question: Id {
+        finish.doubts_before(limit, question)
+          == finish_waits_for(id, limit, question, law, job, steps)
+      }
+    }
+}
+
 spec fn is_about(known: Knowledge, law: Law, job: Job) -> Bool {
   identical(known.facts, job.facts) and identical(known.definitions, law.definitions)
 }
@@ -52,8 +68,10 @@ pub type Timeline {
   pub readonly job: read Job,
   pub readonly steps: ProofOnly<List<Step>>,
   days: Map<Id, Due>,
+  finishes: Map<Id, Finish>,
 }
   claim every id, due in @days { is_day_of(due, :step(id), @law, @job, @steps) }
+  claim every id, finish in @finishes { is_finish_of(finish, id, @law, @job, @steps) }
 
 pub fn Timeline.new(law: Law, job: Job, known: Knowledge) -> Timeline {
   proved require is_about(known, law, job)
@@ -61,7 +79,7 @@ pub fn Timeline.new(law: Law, job: Job, known: Knowledge) -> Timeline {
     and identical(result.job, job)
     and identical(result.steps, law.steps)
 
-  var timeline = Timeline { law, job, steps: proof_only([]), days: Map() }
+  var timeline = Timeline { law, job, steps: proof_only([]), days: Map(), finishes: Map() }
   for step in law.steps { timeline.add(step, known) }
 
   timeline
@@ -73,7 +91,9 @@ fn Timeline.add(edit self, step: Step, known: Knowledge) {
     and identical(@job, old @job)
     and identical(@steps, old @steps + [step])
 
-  @days[step.id] = @step_day(step, known)
+  finish = @finish(step, known)
+  @days[step.id] = finished_day(finish) else @unfinished_day(step, known)
+  @finishes[step.id] = finish
   @steps = proof_only(@steps + [step])
 }
 
@@ -109,17 +129,62 @@ pub fn Timeline.due(self, rule: Rule) -> Due {
   }
 }
 
-// This is the day that the step was done, or else the day of what replaces it, or else its
-// deadline.
-fn Timeline.step_day(self, step: Step, known: Knowledge) -> Due {
+fn Timeline.finish(self, step: Step, known: Knowledge) -> Finish {
+  proved require is_about(known, @law, @job)
+  claim is_finish_of(result, step.id, @law, @job, @steps + [step])
+
+  done = @job.done.get(step.id)
+  replacers = @law.replacers_of(step.id)
+  prove replacers == @law.rules.filter(other => other.replaces.has(step.id))
+  prove (@steps + [step])[..@steps.size] == @steps
+  var finish = Finish(done)
+  for at, replacer in replacers {
+    invariant finish.sure == first_finish(done, replacers[..at], @law, @job, @steps)
+    invariant every limit: Date {
+      is_before(finish.possible, limit)
+        == (is_before(done, limit)
+          or any other in replacers[..at] { may_count_before(other, limit, @law, @job, @steps) })
+    }
+
+    invariant every limit: Date {
+      every question: Id {
+        finish.doubts_before(limit, question) == any other in replacers[..at] {
+          counting_waits_for(other, limit, question, @law, @job, @steps)
+        }
+      }
+    }
+
+    replacement = @finishes[replacer.id]
+    prove is_finish_of(replacement, replacer.id, @law, @job, @steps)
+    if replacement.possible is none { continue }
+    prove every limit: Date {
+      every question: Id {
+        if replacement.doubts_before(limit, question) { is_before(replacement.possible, limit) }
+      }
+    }
+
+    finish.include(replacement, known.verdict(replacer.when))
+  }
+
+  finish
+}
+
+// Returns none if the step isn't surely finished.
+fn finished_day(finish: Finish) -> Due? {
+  day = try finish.sure
+  if finish.possible is some(first) and first < day { return :awaits(finish.questions_before(day)) }
+  :on(day, none)
+}
+
+// This is the day of what replaces the step, or else its deadline.
+fn Timeline.unfinished_day(self, step: Step, known: Knowledge) -> Due {
   proved require is_about(known, @law, @job) and is_step_among(step, @law.rules)
+  proved require finish_of(step.id, @law, @job, @steps + [step]) is none
   claim result.day() == day_of(:step(step.id), @law, @job, @steps + [step])
   claim every question: Id {
     result.waits_for(question)
       == day_waits_for(:step(step.id), question, @law, @job, @steps + [step])
   }
-
-  if @job.done.get(step.id) is some(day) { return :on(day, none) }
 
   replacers = @law.replacers_of(step.id)
   prove replacers == @law.rules.filter(other => other.replaces.has(step.id))
@@ -186,7 +251,7 @@ fn Timeline.own_day(self, step: Step, known: Knowledge) -> Due {
   }
 }
 
-// The earlier of two days isn't known until both are. In a tie, a finished step comes first.
+// The earlier of two days isn't known until both are.
 fn earlier(take first: Due?, take second: Due) -> Due {
   claim result.day() == earlier_of(first.map(due => due.day()), second.day())
   claim every question: Id {
@@ -199,7 +264,7 @@ fn earlier(take first: Due?, take second: Due) -> Due {
     if edit best is :awaits(questions) { questions.add_all(more) } else { return second }
   }
 
-  :on(best_date, best_assuming) = best else return best
-  :on(date, assuming) = second else return second
-  if (date, assuming is not none) < (best_date, best_assuming is not none) { second } else { best }
+  :on(best_date, _) = best else return best
+  :on(date, _) = second else return second
+  if date < best_date { second } else { best }
 }

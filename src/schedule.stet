@@ -46,10 +46,13 @@ pub spec fn day_of(event: Event, law: Law, job: Job, steps: [Step]) -> Day {
       if answer is :date(date) { :on(date, none) } else { :undefined }
     }
     :step(id) => {
+      if finish_of(id, law, job, steps) is some(date) {
+        return if may_finish_before(id, date, law, job, steps) { :pending } else { :on(date, none) }
+      }
+
       step = steps.last() else return :undefined
       earlier = steps[..steps.size - 1]
       if step.id != id { return day_of(event, law, job, earlier) }
-      if job.done.get(id) is some(date) { return :on(date, none) }
       replacers = law.rules.filter(other => other.replaces.has(id))
       if day_of_replacement(replacers, law, job, earlier) is some(day) { return day }
       rule = step.rule else return :undated(:step_not_required(id))
@@ -58,7 +61,131 @@ pub spec fn day_of(event: Event, law: Law, job: Job, steps: [Step]) -> Day {
   }
 }
 
-// The day of a step that's neither done nor replaced, given the day of its event.
+// The earliest day on which the step was done, or a replacement whose condition is met was
+// finished.
+pub spec fn finish_of(id: Id, law: Law, job: Job, steps: [Step]) -> Date? {
+  decreases (steps.size, 0)
+
+  step = steps.last() else return none
+  earlier = steps[..steps.size - 1]
+  if step.id != id { return finish_of(id, law, job, earlier) }
+  first_finish(
+    job.done.get(id),
+    law.rules.filter(other => other.replaces.has(id)),
+    law,
+    job,
+    earlier,
+  )
+}
+
+// The earliest of `own` and the finishes of these rules whose conditions are met.
+pub spec fn first_finish(
+  own: Date?,
+  replacers: [Rule],
+  law: Law,
+  job: Job,
+  steps: [Step],
+) -> Date? {
+  decreases (steps.size, replacers.size)
+
+  claim is_no_later(result, own) and every other in replacers {
+    if truth_of(other.when, job.facts, law.definitions) == :yes {
+      is_no_later(result, finish_of(other.id, law, job, steps))
+    }
+  }
+
+  claim result == own or any other in replacers {
+    truth_of(other.when, job.facts, law.definitions) == :yes
+      and result == finish_of(other.id, law, job, steps)
+  }
+
+  last = replacers.last() else return own
+  others = first_finish(own, replacers[..replacers.size - 1], law, job, steps)
+  if truth_of(last.when, job.facts, law.definitions) != :yes { return others }
+  sooner(others, finish_of(last.id, law, job, steps))
+}
+
+pub spec fn sooner(first: Date?, second: Date?) -> Date? {
+  if second is some(date) and not is_before(first, date) { second } else { first }
+}
+
+pub spec fn is_before(day: Date?, limit: Date) -> Bool {
+  day is some(date) and time.epoch_day(date) < time.epoch_day(limit)
+}
+
+// A day that's missing hasn't come, so it's later than any other.
+pub spec fn is_no_later(day: Date?, other: Date?) -> Bool {
+  if other is some(limit) {
+    day is some(date) and time.epoch_day(date) <= time.epoch_day(limit)
+  } else {
+    true
+  }
+}
+
+// Something was done before `limit` that counts for this step, or may count.
+pub spec fn may_finish_before(id: Id, limit: Date, law: Law, job: Job, steps: [Step]) -> Bool {
+  decreases (steps.size, 0)
+
+  step = steps.last() else return false
+  earlier = steps[..steps.size - 1]
+  if step.id != id { return may_finish_before(id, limit, law, job, earlier) }
+  is_before(job.done.get(id), limit) or any other in law.rules {
+    other.replaces.has(id) and may_count_before(other, limit, law, job, earlier)
+  }
+}
+
+pub spec fn may_count_before(
+  replacer: Rule,
+  limit: Date,
+  law: Law,
+  job: Job,
+  steps: [Step],
+) -> Bool {
+  decreases (steps.size, 1)
+
+  truth_of(replacer.when, job.facts, law.definitions) != :no
+    and may_finish_before(replacer.id, limit, law, job, steps)
+}
+
+// Something was done before `limit`, and this question is one that decides whether it counts for
+// this step.
+pub spec fn finish_waits_for(
+  id: Id,
+  limit: Date,
+  question: Id,
+  law: Law,
+  job: Job,
+  steps: [Step],
+) -> Bool {
+  decreases (steps.size, 0)
+
+  step = steps.last() else return false
+  earlier = steps[..steps.size - 1]
+  if step.id != id {
+    return finish_waits_for(id, limit, question, law, job, earlier)
+  }
+
+  any other in law.rules {
+    other.replaces.has(id) and counting_waits_for(other, limit, question, law, job, earlier)
+  }
+}
+
+pub spec fn counting_waits_for(
+  replacer: Rule,
+  limit: Date,
+  question: Id,
+  law: Law,
+  job: Job,
+  steps: [Step],
+) -> Bool {
+  decreases (steps.size, 1)
+
+  may_count_before(replacer, limit, law, job, steps)
+    and (condition_waits_for(replacer, question, law, job.facts)
+      or finish_waits_for(replacer.id, limit, question, law, job, steps))
+}
+
+// The day of a step that's neither finished nor replaced, given the day of its event.
 pub spec fn projected(rule: Rule, event: Day, law: Law, facts: Facts) -> Day {
   match truth_of(rule.when, facts, law.definitions) {
     :no => :undated(:step_not_required(rule.id))
@@ -70,7 +197,8 @@ pub spec fn projected(rule: Rule, event: Day, law: Law, facts: Facts) -> Day {
   }
 }
 
-// The earliest day of these rules whose conditions are met, or none if they're all ruled out.
+// For a step that isn't finished, the earliest day of these rules whose conditions are met, or none
+// if they're all ruled out.
 pub spec fn day_of_replacement(replacers: [Rule], law: Law, job: Job, steps: [Step]) -> Day? {
   decreases (steps.size, replacers.size)
 
@@ -83,17 +211,12 @@ pub spec fn day_of_replacement(replacers: [Rule], law: Law, job: Job, steps: [St
   }
 }
 
-// It isn't known until both are, and has no date if either has none. A tie goes to a day that
-// supposes no unfinished step, since nothing can then move it, and otherwise to the first.
+// It isn't known until both are, and has no date if either has none. A tie goes to the first.
 pub spec fn earlier_of(first: Day?, second: Day) -> Day {
   day = first else return second
   if second is :pending { return :pending }
-  :on(best, best_assuming) = day else return day
-  :on(date, assuming) = second else return second
-  if date == best {
-    return if assuming is none and best_assuming is not none { second } else { day }
-  }
-
+  :on(best, _) = day else return day
+  :on(date, _) = second else return second
   if time.epoch_day(date) < time.epoch_day(best) { second } else { day }
 }
 
@@ -105,10 +228,13 @@ pub spec fn day_waits_for(event: Event, question: Id, law: Law, job: Job, steps:
     :start => false
     :answer(id) => id == question and not job.facts.answers.has(id)
     :step(id) => {
+      if finish_of(id, law, job, steps) is some(date) {
+        return finish_waits_for(id, date, question, law, job, steps)
+      }
+
       step = steps.last() else return false
       earlier = steps[..steps.size - 1]
       if step.id != id { return day_waits_for(event, question, law, job, earlier) }
-      if job.done.has(id) { return false }
       if any other in law.rules {
         other.replaces.has(id)
           and if truth_of(other.when, job.facts, law.definitions) == :yes {
@@ -163,6 +289,11 @@ pub proof fn later_steps_move_nothing(rule: Rule, law: Law, job: Job, later: Job
     and day_of(rule.due.from, law, job, law.steps) == :on(since, none)
   require adds_steps_since(later, job, since)
   claim deadline_of(rule, law, later) == deadline_of(rule, law, job)
+
+  if rule.due.from is :step(id) {
+    days_are_grounded(rule.due.from, law, job, law.steps)
+    finishes_outlast_later_steps(id, since, law, job, later, law.steps)
+  }
 }
 
 // `later` is the same job, perhaps with more steps done, but none of those before this day.

@@ -54,9 +54,8 @@ spec fn holds_up(replacer: Rule, law: Law, job: Job, steps: [Step]) -> Bool {
   }
 }
 
-// This is `day_of(…) is :pending` for the last of the steps, with no dates in it.
+// This is `day_of(…) is :pending` for the last of the steps, if it isn't finished.
 spec fn is_held_up(step: Step, law: Law, job: Job, earlier: [Step]) -> Bool {
-  if job.done.has(step.id) { return false }
   if any other in law.rules {
     other.replaces.has(step.id) and holds_up(other, law, job, earlier)
   } {
@@ -77,7 +76,9 @@ proof fn when_step_is_pending(law: Law, job: Job, steps: [Step]) {
 
   spec step = steps[steps.size - 1]
   spec earlier = steps[..steps.size - 1]
-  claim (day_of(:step(step.id), law, job, steps) is :pending) == is_held_up(step, law, job, earlier)
+  claim if finish_of(step.id, law, job, steps) is none {
+    (day_of(:step(step.id), law, job, steps) is :pending) == is_held_up(step, law, job, earlier)
+  }
 
   when_replacement_is_pending(
     law.rules.filter(other => other.replaces.has(step.id)),
@@ -92,11 +93,36 @@ spec fn asks_if_pending(event: Event, law: Law, job: Job, steps: [Step]) -> Bool
     == any question: Id { day_waits_for(event, question, law, job, steps) }
 }
 
+spec fn asks_if_unsure(id: Id, limit: Date, law: Law, job: Job, steps: [Step]) -> Bool {
+  is_before(finish_of(id, law, job, steps), limit)
+    or may_finish_before(id, limit, law, job, steps)
+      == any question: Id { finish_waits_for(id, limit, question, law, job, steps) }
+}
+
+proof fn unsure_finishes_ask(id: Id, limit: Date, law: Law, job: Job, steps: [Step]) {
+  decreases steps.size
+  claim asks_if_unsure(id, limit, law, job, steps)
+
+  if steps.last() is some(step) {
+    earlier = steps[..steps.size - 1]
+    if step.id != id {
+      unsure_finishes_ask(id, limit, law, job, earlier)
+    } else if law.rules.first_where(
+      other => other.replaces.has(id) and may_count_before(other, limit, law, job, earlier)
+    ) is some(other) {
+      unknown_has_a_reason(other.when, job.facts, law.definitions)
+      unsure_finishes_ask(other.id, limit, law, job, earlier)
+    }
+  }
+}
+
 proof fn pending_days_ask(event: Event, law: Law, job: Job, steps: [Step]) {
   decreases steps.size
   claim asks_if_pending(event, law, job, steps)
 
-  if event is :step(id) and steps.last() is some(step) {
+  if event is :step(id) and finish_of(id, law, job, steps) is some(date) {
+    unsure_finishes_ask(id, date, law, job, steps)
+  } else if event is :step(id) and steps.last() is some(step) {
     earlier = steps[..steps.size - 1]
     if step.id != id {
       pending_days_ask(event, law, job, earlier)
@@ -120,12 +146,32 @@ proof fn pending_days_ask(event: Event, law: Law, job: Job, steps: [Step]) {
   }
 }
 
+proof fn finishes_ask_once(id: Id, limit: Date, question: Id, law: Law, job: Job, steps: [Step]) {
+  require job.facts.answers.has(question)
+  decreases steps.size
+  claim not finish_waits_for(id, limit, question, law, job, steps)
+
+  if steps.size > 0 {
+    earlier = steps[..steps.size - 1]
+    finishes_ask_once(id, limit, question, law, job, earlier)
+    prove every other in law.rules {
+      not condition_waits_for(other, question, law, job.facts)
+        and not finish_waits_for(other.id, limit, question, law, job, earlier)
+    } by {
+      reasons_are_real(other.when, question, job.facts, law.definitions)
+      finishes_ask_once(other.id, limit, question, law, job, earlier)
+    }
+  }
+}
+
 proof fn days_ask_once(event: Event, question: Id, law: Law, job: Job, steps: [Step]) {
   require job.facts.answers.has(question)
   decreases steps.size
   claim not day_waits_for(event, question, law, job, steps)
 
-  if steps.last() is some(step) {
+  if event is :step(id) and finish_of(id, law, job, steps) is some(date) {
+    finishes_ask_once(id, date, question, law, job, steps)
+  } else if steps.last() is some(step) {
     earlier = steps[..steps.size - 1]
     days_ask_once(event, question, law, job, earlier)
     prove every other in law.rules {
@@ -137,6 +183,134 @@ proof fn days_ask_once(event: Event, question: Id, law: Law, job: Job, steps: [S
     }
 
     if step.rule is some(rule) { days_ask_once(rule.due.from, question, law, job, earlier) }
+  }
+}
+
+proof fn answers_lose_no_finish(id: Id, law: Law, job: Job, later: Job, steps: [Step]) {
+  require extends(later, job)
+  decreases steps.size
+  claim is_no_later(finish_of(id, law, later, steps), finish_of(id, law, job, steps))
+
+  if steps.last() is some(step) {
+    earlier = steps[..steps.size - 1]
+    if step.id != id {
+      answers_lose_no_finish(id, law, job, later, earlier)
+    } else {
+      prove every other in law.rules {
+        keeps_truth(other.when, law.definitions, job, later)
+          and is_no_later(
+            finish_of(other.id, law, later, earlier),
+            finish_of(other.id, law, job, earlier),
+          )
+      } by {
+        truth_stays(other.when, law.definitions, job, later)
+        answers_lose_no_finish(other.id, law, job, later, earlier)
+      }
+    }
+  }
+}
+
+proof fn sure_finishes_are_possible(id: Id, limit: Date, law: Law, job: Job, steps: [Step]) {
+  decreases steps.size
+  claim if is_before(finish_of(id, law, job, steps), limit) {
+    may_finish_before(id, limit, law, job, steps)
+  }
+
+  if steps.size > 0 {
+    earlier = steps[..steps.size - 1]
+    sure_finishes_are_possible(id, limit, law, job, earlier)
+    prove every other in law.rules {
+      if is_before(finish_of(other.id, law, job, earlier), limit) {
+        may_finish_before(other.id, limit, law, job, earlier)
+      }
+    } by {
+      sure_finishes_are_possible(other.id, limit, law, job, earlier)
+    }
+  }
+}
+
+spec fn keeps_finish(id: Id, limit: Date, law: Law, job: Job, later: Job, steps: [Step]) -> Bool {
+  may_finish_before(id, limit, law, later, steps) == may_finish_before(id, limit, law, job, steps)
+    and is_before(finish_of(id, law, later, steps), limit)
+      == is_before(finish_of(id, law, job, steps), limit)
+}
+
+// Only an answer that's waited for can add a finish before `limit`, or rule one out.
+proof fn finish_stays(id: Id, limit: Date, law: Law, job: Job, later: Job, steps: [Step]) {
+  require extends(later, job)
+  require every question: Id {
+    not (later.facts.answers.has(question)
+      and finish_waits_for(id, limit, question, law, job, steps))
+  }
+
+  decreases steps.size
+  claim keeps_finish(id, limit, law, job, later, steps)
+
+  if steps.last() is some(step) {
+    earlier = steps[..steps.size - 1]
+    if step.id != id {
+      finish_stays(id, limit, law, job, later, earlier)
+    } else {
+      prove every other in law.rules {
+        if other.replaces.has(id) {
+          may_count_before(other, limit, law, later, earlier)
+              == may_count_before(other, limit, law, job, earlier)
+            and (truth_of(other.when, later.facts, law.definitions) == :yes
+                and is_before(finish_of(other.id, law, later, earlier), limit))
+              == (truth_of(other.when, job.facts, law.definitions) == :yes
+                and is_before(finish_of(other.id, law, job, earlier), limit))
+        }
+      } by {
+        truth_stays(other.when, law.definitions, job, later)
+        if other.replaces.has(id) and truth_of(other.when, job.facts, law.definitions) != :no {
+          sure_finishes_are_possible(other.id, limit, law, job, earlier)
+          doubted_finishes_are_possible(other.id, limit, law, job, earlier)
+          finish_stays(other.id, limit, law, job, later, earlier)
+        }
+      }
+    }
+  }
+}
+
+proof fn doubted_finishes_are_possible(id: Id, limit: Date, law: Law, job: Job, steps: [Step]) {
+  decreases steps.size
+  claim every question: Id {
+    if finish_waits_for(id, limit, question, law, job, steps) {
+      may_finish_before(id, limit, law, job, steps)
+    }
+  }
+
+  if steps.size > 0 {
+    doubted_finishes_are_possible(id, limit, law, job, steps[..steps.size - 1])
+  }
+}
+
+// Only an answer that an unfinished step waits for can show that it's finished.
+spec fn stays_unfinished(id: Id, law: Law, job: Job, later: Job, steps: [Step]) -> Bool {
+  finish_of(id, law, job, steps) is not none
+    or finish_of(id, law, later, steps) is none
+    or any question: Id {
+      later.facts.answers.has(question) and day_waits_for(:step(id), question, law, job, steps)
+    }
+}
+
+proof fn other_answers_finish_nothing(id: Id, law: Law, job: Job, later: Job, steps: [Step]) {
+  require extends(later, job)
+  decreases steps.size
+  claim stays_unfinished(id, law, job, later, steps)
+
+  if steps.last() is some(step) {
+    earlier = steps[..steps.size - 1]
+    if step.id != id {
+      other_answers_finish_nothing(id, law, job, later, earlier)
+    } else if law.rules.first_where(
+      other => other.replaces.has(id)
+        and truth_of(other.when, later.facts, law.definitions) == :yes
+        and finish_of(other.id, law, later, earlier) is not none
+    ) is some(other) {
+      truth_stays(other.when, law.definitions, job, later)
+      other_answers_finish_nothing(other.id, law, job, later, earlier)
+    }
   }
 }
 
@@ -174,15 +348,25 @@ proof fn day_stays(event: Event, law: Law, job: Job, later: Job, steps: [Step]) 
     prove day_waits_for(event, id, law, job, steps) == not job.facts.answers.has(id)
   }
 
-  if event is :step(id) and steps.last() is some(step) {
+  if event is :step(id) and finish_of(id, law, job, steps) is some(date) {
+    answers_lose_no_finish(id, law, job, later, steps)
+    doubted_finishes_are_possible(id, date, law, job, steps)
+    if every question: Id {
+      not (later.facts.answers.has(question)
+        and finish_waits_for(id, date, question, law, job, steps))
+    } {
+      finish_stays(id, date, law, job, later, steps)
+    }
+  } else if event is :step(id) and steps.last() is some(step) {
     earlier = steps[..steps.size - 1]
+    other_answers_finish_nothing(id, law, job, later, steps)
     if step.id != id {
       day_stays(event, law, job, later, earlier)
       prove every question: Id {
         day_waits_for(event, question, law, job, steps)
           == day_waits_for(event, question, law, job, earlier)
       }
-    } else if not job.done.has(id) {
+    } else {
       pending_days_ask(event, law, job, steps)
       if every question: Id {
         not (later.facts.answers.has(question) and day_waits_for(event, question, law, job, steps))
@@ -254,6 +438,27 @@ proof fn same_truths(law: Law, first: Job, second: Job) {
   }
 }
 
+spec fn have_same_finish(id: Id, law: Law, first: Job, second: Job, steps: [Step]) -> Bool {
+  finish_of(id, law, first, steps) == finish_of(id, law, second, steps) and every limit: Date {
+    may_finish_before(id, limit, law, first, steps)
+      == may_finish_before(id, limit, law, second, steps)
+  }
+}
+
+proof fn same_finish(id: Id, law: Law, first: Job, second: Job, steps: [Step]) {
+  require first.done == second.done, have_same_truths(law, first, second)
+  decreases steps.size
+  claim have_same_finish(id, law, first, second, steps)
+
+  if steps.size > 0 {
+    earlier = steps[..steps.size - 1]
+    same_finish(id, law, first, second, earlier)
+    prove every other in law.rules { have_same_finish(other.id, law, first, second, earlier) } by {
+      same_finish(other.id, law, first, second, earlier)
+    }
+  }
+}
+
 proof fn same_pending(event: Event, law: Law, first: Job, second: Job, steps: [Step]) {
   require first.done == second.done, have_same_truths(law, first, second)
   require every id: Id { first.facts.answers.has(id) == second.facts.answers.has(id) }
@@ -264,6 +469,7 @@ proof fn same_pending(event: Event, law: Law, first: Job, second: Job, steps: [S
 
   if event is :step(id) and steps.last() is some(step) {
     earlier = steps[..steps.size - 1]
+    same_finish(id, law, first, second, steps)
     if step.id != id {
       same_pending(event, law, first, second, earlier)
     } else {
