@@ -4,6 +4,7 @@ import server/scenarios {
   set_peer, set_peer_behavior, start_command, wait,
 }
 import ./helpers { asks, books, id, rule }
+import ./ids { Name }
 import ./records { Rulebook }
 
 with scenarios
@@ -314,4 +315,70 @@ test "a checklist that can't be written is a failure" {
     process.close_output()
     expect process.wait_for_exit(1m) == 5
   })
+}
+
+// ## The limit on areas
+
+// The areas are numbered from 0, and each has one rule. The address is in those that are `named`,
+// and each lies in the next `reach` of those below `end`.
+shared type Atlas { named: List<Int> = [0], reach: Int = 1, end: Int = 0, fetched: Int = 0 }
+
+fn area_name(number: Int) -> Name { Name.of("{number}") else panic("digits make a name") }
+
+Atlas is Peers {
+  fn respond(edit self, request: PeerRequest) -> FakeResponse {
+    body: Text = match request.route {
+      ["GET", "rulebook"] => book_json(books([])[0])
+      ["GET", "areas"] => "\{\"areas\": {json.encode(@named.map(number => area_name(number)))}\}"
+      ["GET", "areas", area, "rulebook"] => {
+        @fetched += 1
+        expect @fetched <= 100
+
+        number = area.to_int() else panic("only the atlas's own areas are asked for")
+        outer = List.filled_by(@reach, at => number + 1 + at).filter(next => next < @end)
+        book_json(Rulebook {
+          ..books([])[1],
+          authority: area_name(number),
+          within: outer.map(next => area_name(next)),
+          rules: [rule("{number}/poster")],
+        })
+      }
+      else => return FakeResponse { status: 404 }
+    }
+
+    FakeResponse { body }
+  }
+}
+
+fn first_numbers(count: Size) -> List<Int> { List.filled_by(count, at => at) }
+
+fn expect_duties(count: Int) {
+  result = run_command("job")
+  expect result.exit_code == 0 and result.stdout.count("\n[ ] ") == count
+}
+
+fn expect_too_many_areas() {
+  expect_refusal(run_command("job"), 3, "the local service gave more than 100 areas")
+}
+
+test "a chain of 100 areas gives a checklist" with Peers = Atlas { end: 100 } {
+  with_services(() => expect_duties(100))
+}
+
+test "a chain of 101 areas is refused" with Peers = Atlas { end: 101 } {
+  with_services(expect_too_many_areas)
+}
+
+test "an endless chain of areas is refused" with Peers = Atlas { end: Int.max_value() } {
+  with_services(expect_too_many_areas)
+}
+
+test "101 areas that are named at once are refused"
+    with Peers = Atlas { named: first_numbers(101) } {
+  with_services(expect_too_many_areas)
+}
+
+test "an area that's named 101 times counts once"
+    with Peers = Atlas { named: List.filled(101, 0) } {
+  with_services(() => expect_duties(1))
 }
