@@ -323,6 +323,10 @@ test "a checklist that can't be written is a failure" {
 // and each lies in the next `reach` of those below `end`.
 shared type Atlas { named: List<Int> = [0], reach: Int = 1, end: Int = 0, fetched: Int = 0 }
 
+fn Atlas.redraw(edit self, named: [Int], reach: Int, end: Int) {
+  (@named, @reach, @end) = (copy named, reach, end)
+}
+
 fn area_name(number: Int) -> Name { Name.of("{number}") else panic("digits make a name") }
 
 Atlas is Peers {
@@ -381,4 +385,13 @@ test "101 areas that are named at once are refused"
 test "an area that's named 101 times counts once"
     with Peers = Atlas { named: List.filled(101, 0) } {
   with_services(() => expect_duties(1))
+}
+
+// Areas may be named by the service, by another area or by both, and the limit may be passed by
+// any.
+test "there's a checklist exactly if there are up to 100 different areas" with Peers = Atlas {} {
+  count = each(99, 100, 101, 300)
+  (named, reach) = each((count, 0), (count, 2), (60, 1), (1, 7), (1, count))
+  Peers.redraw(first_numbers(named) + first_numbers(named).reversed(), reach, count)
+  with_services(() => if count <= 100 { expect_duties(count) } else { expect_too_many_areas() })
 }

@@ -64,6 +64,8 @@ pub fn Services.rulebooks(self, address: Str) -> List<Rulebook> {
 
 // Starts from the areas that the service names, and goes outward. Several may lie in the same one.
 fn Services.local_rulebooks(self, address: Str) -> List<Rulebook> {
+  // Whatever the service says, it's asked for no more than 100 rulebooks.
+  claim get<Rulebook>.calls.size <= 100
   claim if succeeds { result.all_distinct(book => book.authority) }
   claim if succeeds {
     every book in result { book.authority != ids.national }
