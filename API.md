@@ -8,6 +8,8 @@ Both are public and answer GETs with JSON. demo/rulebooks/ has whole examples.
 | `$LOCAL_URL/areas?address=…` | `{"areas": ["millbrook"]}`, which may be empty, or 404 for an unknown address |
 | `$LOCAL_URL/areas/{area}/rulebook` | That area's rulebook |
 
+An address may have up to 100 different local areas, counting those that they lie in.
+
 A field that isn't listed here is refused. One marked `?` may be left out.
 
 | Record | Fields |

@@ -10,8 +10,6 @@
 - Should a `replaces` that names no rule of an authority that was fetched be refused as a
   misspelling? Now it has no effect, so both duties are listed. Refusing it would also stop every
   checklist when an authority withdraws a rule that another still names.
-- How many records and areas must it handle? There's no limit now. README.md has ranking's times,
-  and a local service that names a new enclosing area in every rulebook is followed without end.
 
 ## Rules that must always hold
 1. A duty is left off my checklist only when known facts rule it out. Something that I haven't
@@ -22,7 +20,8 @@
 4. I'm told that a duty applies only when no missing answer could change that.
 5. A deadline that depends on another step counts from that step, or from the one that replaces it.
 6. The first question that I'm asked is the one that could settle the most items.
-7. If some of the rules can't be fetched or understood, I get an error and never a shorter checklist.
+7. If some of the areas or rules can't be fetched or understood, I get an error and never a shorter
+   checklist.
 8. Once a deadline counts from a finished step, recording another step as done on the same day or
    later never moves it.
 9. Answering an open question never moves a date that I've been given.
@@ -56,6 +55,8 @@
   refused, and so is a step that's done after today.
 - Records in force are refused if they overlap, refer to something that's missing, or form a circle
   of definitions, replacements or deadlines, even one that this job wouldn't reach.
+- An address may have up to 100 different local areas, counting those that the service names and
+  those that they lie in. More is the service's failure, and no more than 100 are ever fetched.
 - A national rulebook that says it lies within an area is refused.
 - A call is tried up to three times, for 10 seconds each, if it times out, its connection fails or
   it gets a 429, 500, 502, 503 or 504. It waits as Retry-After asks, and gives up if that would take

@@ -83,6 +83,7 @@ that does prints nothing.
   today that supposes no unfinished step. Today is `--today`, or else the date read from the clock.
 - The page is for the job that was read and the rulebooks that were fetched. They include the
   nation's, and one for each area that the local service named, or that one of those lies in.
+- No run fetches more than 100 local rulebooks, even one that prints nothing. A retry isn't counted.
 - The answers used are just those in the job, and a null is no answer.
 
 **Flawed records**
@@ -102,6 +103,7 @@ that does prints nothing.
 - That a date is said to move exactly when putting off the unfinished steps would move it.
 - Reading JSON, including a number's digits. That a valid job is accepted, and that one with an
   unknown question or step is refused.
+- That an address with up to 100 local areas is accepted.
 - The requests that are sent, and that no other area's rules are fetched. Retries, failures of the
   services, exit codes, and reading the date from the clock in the local time zone.
 - The page's other words: its first lines, the names of sections and weekdays, why a duty is left

@@ -11,6 +11,8 @@ pub type Services { national: web.Client, local: web.Client }
 
 pub type FetchError = unknown_address | unavailable(what: Text, reason: Text)
 
+const max_areas = 100
+
 data Coverage is Json { areas: List<Name> }
 
 pub fn Services.from_env() -> Services {
@@ -84,13 +86,16 @@ fn Services.local_rulebooks(self, address: Str) -> List<Rulebook> {
   coverage = get<Coverage>(@local, "/areas?address={address}", "the workplace's areas")
     else fail FetchError.unknown_address
 
-  var areas = Set.of(coverage.areas).keys(), books = List<Rulebook>()
+  var areas = List<Name>(), books = List<Rulebook>()
+  add_areas(edit areas, coverage.areas)
   while books.size < areas.size {
-    invariant books.size <= areas.size and areas.all_distinct(area => area)
+    invariant get<Rulebook>.calls.size == books.size
+    invariant books.size <= areas.size <= max_areas and areas.all_distinct(area => area)
     invariant every at, book in books {
       book.authority == areas[at] and book.authority != ids.national
     }
 
+    invariant every named in coverage.areas { areas.has(named) }
     invariant every book in books {
       every outer in book.within { areas.has(outer) }
     }
@@ -101,11 +106,32 @@ fn Services.local_rulebooks(self, address: Str) -> List<Rulebook> {
     }
 
     book = fetch_rulebook(@local, "/areas/{area}/rulebook", area)
-    for outer in book.within { areas.push_unique(outer) }
+    add_areas(edit areas, book.within)
     books.push(book)
   }
 
   books
+}
+
+// Stops at the first area that's too many, since one reply may name a million.
+fn add_areas(edit areas: List<Name>, named: [Name]) {
+  claim areas.size >= (old areas).size and areas[..(old areas).size] == old areas
+  claim if (old areas).all_distinct(area => area) { areas.all_distinct(area => area) }
+  claim if succeeds {
+    every area in named { areas.has(area) }
+  }
+
+  claim if succeeds and (old areas).size <= max_areas { areas.size <= max_areas }
+
+  for area in named {
+    areas.push_unique(area)
+    if areas.size > max_areas {
+      fail FetchError.unavailable(
+        "the local rules",
+        "the local service gave more than {max_areas} areas",
+      )
+    }
+  }
 }
 
 fn fetch_rulebook(service: web.Client, path: Url, authority: Name) -> Rulebook {
