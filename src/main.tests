@@ -303,6 +303,22 @@ test "an unknown question or step, or a step that's done tomorrow, is named" {
   with_services(() => { expect_refusal(run_command("-", input: input), 1, message) })
 }
 
+test "an entry that can't be read is named, and no other is" {
+  (members, name) = each(
+    (
+      `"done": {"national/register": "2027-02-12", "national/tax-account": "2027-02-30"}`,
+      "national/tax-account",
+    ),
+    (`"done": {"national/register": null}`, "national/register"),
+    (`"answers": {"drives": false}`, "drives"),
+  )
+  with_services(() => {
+    result = run_command("-", input: job_json(`{}`).replace(`"answers": {}`, members))
+    expect_refusal(result, 1, name)
+    expect result.stderr.contains("national/register") == (name == "national/register")
+  })
+}
+
 test "the services' addresses have to be set" {
   scenarios.run(main, autostart: false, () => {
     expect_refusal(run_command("job"), 2, "NATIONAL_URL isn't set")
