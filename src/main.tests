@@ -319,6 +319,62 @@ test "an entry that can't be read is named, and no other is" {
   })
 }
 
+// Puts the entry before or after a sound one, and expects the message to be about it alone.
+fn expect_entry_named(section: Str, entry: Str, name: Str, problem: Str) {
+  sound = if section == "done" {
+    `"national/poster": "2027-02-12"`
+  } else {
+    `"national/food": true`
+  }
+
+  with_services(() => {
+    for entries in ["{entry}, {sound}", "{sound}, {entry}"] {
+      input = job_json(`{}`).replace(`"answers": {}`, "\"{section}\": \{{entries}\}")
+      result = run_command("-", input: input)
+      expect_refusal(result, 1, name)
+      expect result.stderr.contains(problem)
+      expect not result.stderr.contains("national/poster")
+        and not result.stderr.contains("national/food")
+    }
+  })
+}
+
+test "whatever is wrong with an entry's name, it's given as it was written" {
+  section = each("answers", "done")
+  name = each(
+    "",
+    "tax",
+    "Town/tax",
+    "a/b/c",
+    "a.b[0]",
+    " town/tax",
+    "tōwn/tax",
+    `a\"b`,
+    `a\nb`,
+    "{"x".repeat(200)}/Y",
+  )
+  expect_entry_named(section, "\"{name}\": \"2027-02-12\"", "\"{name}\"", "an id such as")
+}
+
+test "whatever is wrong with an entry's value, the entry is named" {
+  name = each("national/payday", "town/{"x".repeat(200)}")
+  deep = "[".repeat(each(99, 500))
+  (section, value, problem) = each(
+    ("done", `"2027-02-30"`, "must be a date"),
+    ("done", `"12 February"`, "must be a date"),
+    ("done", "null", "must be a date"),
+    ("done", "20270212", "must be a date"),
+    ("done", `{"on": 1, "on": 2}`, "must be a date"),
+    ("done", `"\ud800"`, "must be a date"),
+    ("done", "\"2027-02-12\", \"{name}\": \"2027-02-12\"", "appears twice"),
+    ("answers", "null, \"{name}\": null", "appears twice"),
+    ("answers", `{"on": 1, "on": 2}`, "a list or an object"),
+    ("answers", deep + "]".repeat(deep.size), "a list or an object"),
+    ("answers", `"\ud800"`, "half of a surrogate pair"),
+  )
+  expect_entry_named(section, "\"{name}\": {value}", name, problem)
+}
+
 test "the services' addresses have to be set" {
   scenarios.run(main, autostart: false, () => {
     expect_refusal(run_command("job"), 2, "NATIONAL_URL isn't set")
