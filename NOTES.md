@@ -53,6 +53,8 @@
   in the order that they were published.
 - A null answer is no answer. An answer or a finished step that the fetched records don't know is
   refused, and so is a step that's done after today.
+- A refused entry of `answers` or `done` is named as it was written, with what's wrong. If the file
+  isn't JSON at all, the message gives the byte where it goes wrong.
 - Records in force are refused if they overlap, refer to something that's missing, or form a circle
   of definitions, replacements or deadlines, even one that this job wouldn't reach.
 - An address may have up to 100 different local areas, counting those that the service names and

@@ -102,7 +102,7 @@ that does prints nothing.
 - That every circle is found, and that the library's order always works.
 - That a date is said to move exactly when putting off the unfinished steps would move it.
 - Reading JSON, including a number's digits. That a valid job is accepted, and that one with an
-  unknown question or step is refused.
+  unknown question or step is refused. That a refused entry is named.
 - That an address with up to 100 local areas is accepted.
 - The requests that are sent, and that no other area's rules are fetched. Retries, failures of the
   services, exit codes, and reading the date from the clock in the local time zone.

@@ -18,6 +18,58 @@ pub data JobFile {
 
 pub JobFile is Json
 
+// An entry of `answers` or `done` that can't be read.
+pub data BadEntry { section: Text, name: Text, problem: Text }
+
+pub BadEntry is Shown {
+  fn text(self) -> Text { "{json.quote(@name)} in \"{@section}\" {@problem}" }
+}
+
+// The library's errors don't always have an entry's whole name, so if it refuses the file, the
+// entries are searched for the mistake.
+pub fn JobFile.parse(source: [u8]) -> JobFile {
+  json.decode_strict<JobFile>(source) catch e {
+    lenient = json.Options { allow_duplicates: true, keep_deeper_raw: true }
+    doc = json.parse_with(source, lenient) catch _ { fail e }
+    for section in doc.root().as_object() else json.no_members {
+      if section.name == "answers" { check_entries(section, answer_problem) }
+      if section.name == "done" { check_entries(section, day_problem) }
+    }
+
+    fail e
+  }
+}
+
+fn check_entries(section: json.Member, problem_with: fn(json.Node) -> Text?) {
+  var seen = Set<Text>()
+  for entry in section.value.as_object() else json.no_members {
+    problem: Text? = if Id.read(entry.name) is none {
+      "must be an id such as national/payroll"
+    } else if seen.has(entry.name) {
+      "appears twice"
+    } else {
+      problem_with(entry.value)
+    }
+
+    if problem is some(found) {
+      fail BadEntry { section: section.name, name: entry.name, problem: found }
+    }
+
+    seen.add(entry.name)
+  }
+}
+
+// Whether an answer fits its question is left to `checked`.
+fn answer_problem(value: json.Node) -> Text? {
+  if value.value() is :list(_) | :object(_) { return "can't be a list or an object" }
+  if json.has_lone_surrogate(value.json()) { "has half of a surrogate pair" } else { none }
+}
+
+fn day_problem(value: json.Node) -> Text? {
+  if value.as_text() is some(text) and Date.parse(text) is not none { return none }
+  `must be a date, as "YYYY-MM-DD"`
+}
+
 // `done` has the day on which each finished step was done.
 pub data Job { facts: Facts, done: Map<Id, Date> = Map() }
 

@@ -1,9 +1,7 @@
 import ./helpers { books, date, facts, id, rule, start }
 
 fn job_with(members: Str) -> Job {
-  file = json.decode_strict<JobFile>(
-    `{"address": "1 Mill Lane", "start_date": "2027-03-01", ` + members + `}`
-  )
+  file = JobFile.parse(`{"address": "1 Mill Lane", "start_date": "2027-03-01", ` + members + `}`)
   file.checked(Law.on(start, books([rule("tax")])), today: date("2027-02-10"))
 }
 
@@ -20,7 +18,8 @@ test "an answer has to fit a question" {
 }
 
 test "a question can't be answered twice" {
-  expect job_with(`"answers": {"national/food": true, "national/food": false}`) fails json.Error {
+  expect job_with(`"answers": {"national/food": true, "national/food": false}`) fails BadEntry {
+    name: "national/food",
     ..,
   }
 }

@@ -4,7 +4,6 @@
 // services are.
 import cli
 import io
-import json
 import system
 import time { Date }
 import zone
@@ -34,7 +33,7 @@ data Failure { cause: Cause, message: Text }
 fn failure(cause: Cause, message: Str) -> Failure { Failure { cause, message } }
 
 fn read_job(file: cli.FileOrDash) -> JobFile {
-  json.decode_strict<JobFile>(io.reader_or_stdin(file.path()).read_all())
+  JobFile.parse(io.reader_or_stdin(file.path()).read_all())
 }
 
 fn local_date() -> Date {

@@ -1,4 +1,5 @@
 // These tests run the real main against fakes of the two services. Each begins on 2027-03-01.
+import json
 import server/scenarios {
   Behavior, CommandResult, FakeResponse, PeerRequest, Peers, checkpoint, peer_address, run_command,
   set_peer, set_peer_behavior, start_command, wait,
@@ -358,7 +359,7 @@ test "whatever is wrong with an entry's name, it's given as it was written" {
 
 test "whatever is wrong with an entry's value, the entry is named" {
   name = each("national/payday", "town/{"x".repeat(200)}")
-  deep = "[".repeat(each(99, 500))
+  deep = "[".repeat(500)
   (section, value, problem) = each(
     ("done", `"2027-02-30"`, "must be a date"),
     ("done", `"12 February"`, "must be a date"),
@@ -373,6 +374,14 @@ test "whatever is wrong with an entry's value, the entry is named" {
     ("answers", `"\ud800"`, "half of a surrogate pair"),
   )
   expect_entry_named(section, "\"{name}\": {value}", name, problem)
+}
+
+// A list is refused as the job is read only if it's too deep, and otherwise by its question.
+test "an answer that's a list is named, however deep it is" {
+  deep = "[".repeat(each(1, 98, 99, 100, 101, 102))
+  entry = `"national/payday": ` + deep + "]".repeat(deep.size)
+  problem = if deep.size <= 100 { "must be a date" } else { "a list or an object" }
+  expect_entry_named("answers", entry, "national/payday", problem)
 }
 
 test "the services' addresses have to be set" {
