@@ -181,6 +181,18 @@ test "an area whose rules can't be fetched isn't taken to have none" {
   })
 }
 
+test "a LOCAL_URL with a wrong path isn't blamed on the address alone" {
+  variables: [Str] = [
+    "NATIONAL_URL={peer_address("national")}",
+    "LOCAL_URL={peer_address("local")}/wrong",
+  ]
+  scenarios.run(main, autostart: false, settings: variables, files: [("job", job_json())], () => {
+    result = run_command("job --today 2027-03-01")
+    expect_refusal(result, 1, address)
+    expect result.stderr.contains("LOCAL_URL")
+  })
+}
+
 test "a local service that's been shut down isn't blamed on the address" {
   with_services(() => {
     set_peer("local", :status(410))
