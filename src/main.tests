@@ -209,7 +209,9 @@ test "the job is blamed only for a 404 to its address, and the service for any o
     for status in 300..600 {
       set_peer_behavior(service, Behavior { path, response: :status(status), headers, body })
       if (service, path, status) == ("local", "/", 404) {
-        expect_refusal(run_command("job"), 1, "the local service doesn't know")
+        result = run_command("job")
+        expect_refusal(result, 1, "the local service doesn't know")
+        expect result.stderr.contains(address) and result.stderr.contains("check LOCAL_URL")
       } else {
         expect_refusal(run_command("job"), 3, "can't get")
       }
