@@ -59,6 +59,8 @@
   of definitions, replacements or deadlines, even one that this job wouldn't reach.
 - An address may have up to 100 different local areas, counting those that the service names and
   those that they lie in. More is the service's failure, and no more than 100 are ever fetched.
+- A 404 for the address may also mean a wrong LOCAL_URL. The exit code is 1, and the message gives
+  the address and says to check LOCAL_URL.
 - A national rulebook that says it lies within an area is refused.
 - A call is tried up to three times, for 10 seconds each, if it times out, its connection fails or
   it gets a 429, 500, 502, 503 or 504. It waits as Retry-After asks, and gives up if that would take

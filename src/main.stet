@@ -84,7 +84,10 @@ fn run(options: Options) {
 
   books = services.rulebooks(file.address) catch e {
     fail match e {
-      :unknown_address => failure(:bad_job, "the local service doesn't know \"{file.address}\"")
+      :unknown_address => failure(
+        :bad_job,
+        "the local service doesn't know \"{file.address}\". If that's right, check LOCAL_URL",
+      )
       :unavailable(what, reason) => failure(:service_failed, "can't get {what}: {reason}")
     }
   }
