@@ -1,15 +1,7 @@
 # Notes
 
 ## Open questions
-- SPEC.md gives no API for the two services, so API.md defines one. Is there another that it
-  has to match?
-- How many items a question settles depends on its answer. Questions are ranked by the most that
-  one answer would settle. Should the number that's settled whatever the answer come first?
-- A deadline may count from a step that isn't done yet. It's then counted from that step's own
-  deadline, with a warning that it moves. Should it have no date until the step is done?
-- Should a `replaces` that names no rule of an authority that was fetched be refused as a
-  misspelling? Now it has no effect, so both duties are listed. Refusing it would also stop every
-  checklist when an authority withdraws a rule that another still names.
+None.
 
 ## Rules that must always hold
 1. A duty is left off my checklist only when known facts rule it out. Something that I haven't
@@ -28,7 +20,8 @@
 
 ## Other rules
 - A rule that only might be replaced stays on the checklist, awaiting an answer.
-- Any authority's rule may replace any other. Naming a rule that wasn't fetched has no effect.
+- Any authority's rule may replace any other. A `replaces` that names no fetched rule has no
+  effect, since listing both duties is the safe side.
 - If C replaces B and B replaces A, then A is replaced only when B's own condition is met.
 - Each part of a condition is judged alone, so "x or not x" waits for x.
 - A duty is listed with no date, and the reason, if it counts from a step that isn't required or
@@ -41,22 +34,23 @@
   deadline has no date and awaits those questions. Each chain of replacements that leads to it is
   judged alone, so it awaits the open conditions on all of them.
 - Until a step is surely finished, a deadline counts from the step's own deadline, with a warning
-  that it moves. If rules replace the step, it counts from the earliest of them, or in a tie from the
-  one that was published first, and has no date until all of them have one.
+  that it moves. If rules replace the step, it counts from the earliest of them, or in a tie from
+  the one that was published first, and has no date until all of them have one.
 - A count of business days never includes the day that it starts from. A deadline in plain days, or
   of zero business days, isn't moved off a closed day.
 - Someone born on 29 February is a year older on 1 March in other years.
 - A duty is OVERDUE only if it surely applies and its date supposes no unfinished step. Other past
   dates are noted.
 - An item is settled once it's left off or done, or it applies and its date needs no more answers.
-- Tied questions go by how many items they surely settle, then by how many wait for them, and then
-  in the order that they were published.
+- Questions are ranked by the most items that one answer could settle. Ties go by how many they
+  surely settle, then by how many wait for them, and then in the order that they were published.
 - A null answer is no answer. An answer or a finished step that the fetched records don't know is
   refused, and so is a step that's done after today.
 - A refused entry of `answers` or `done` is named as it was written, with what's wrong. If the file
   isn't JSON at all, the message gives the byte where it goes wrong.
 - Records in force are refused if they overlap, refer to something that's missing, or form a circle
   of definitions, replacements or deadlines, even one that this job wouldn't reach.
+- API.md is the services' API. There's no limit on rules, definitions or questions.
 - An address may have up to 100 different local areas, counting those that the service names and
   those that they lie in. More is the service's failure, and no more than 100 are ever fetched.
 - A 404 for the address may also mean a wrong LOCAL_URL. The exit code is 1, and the message gives
