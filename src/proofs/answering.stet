@@ -344,10 +344,6 @@ proof fn day_stays(event: Event, law: Law, job: Job, later: Job, steps: [Step]) 
   decreases steps.size
   claim keeps_day(event, law, job, later, steps)
 
-  if event is :answer(id) {
-    prove day_waits_for(event, id, law, job, steps) == not job.facts.answers.has(id)
-  }
-
   if event is :step(id) and finish_of(id, law, job, steps) is some(date) {
     answers_lose_no_finish(id, law, job, later, steps)
     doubted_finishes_are_possible(id, date, law, job, steps)
