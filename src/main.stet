@@ -74,6 +74,7 @@ fn run(options: Options) {
       and any JobFile.checked(_, _, checked_on) returned _ { checked_on == day }
   }
 
+  claim Services.rulebooks.calls.size <= 1
   claim if succeeds { io.write_stdout returned _ }
   claim io.write_stdout.calls.size <= 1
   claim never uses Stdout except [io.write_stdout]

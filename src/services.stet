@@ -46,6 +46,9 @@ pub fn Services.rulebooks(self, address: Str) -> List<Rulebook> {
     any get<Coverage> returned some(coverage) { is_complete(result, coverage.areas) }
   }
 
+  // The areas are fetched just once, so their limit holds for the whole call.
+  claim Services.local_rulebooks.calls.size <= 1
+
   // Each rulebook is just as a service sent it.
   claim if succeeds {
     every book in result {
