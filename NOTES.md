@@ -1,7 +1,10 @@
 # Notes
 
 ## Open questions
-None.
+- Looking ahead, a step may be surely finished by the day of a change, while open questions decide
+  whether it was finished sooner still. On the checklist such a deadline awaits them. Should the
+  change's? For now it doesn't: it counts from the change whatever the answers are, so it has its
+  date, and can be OVERDUE.
 
 ## Rules that must always hold
 1. A duty is left off my checklist only when known facts rule it out. Something that I haven't
@@ -17,6 +20,12 @@ None.
 8. Once a deadline counts from a finished step, recording another step as done on the same day or
    later never moves it.
 9. Answering an open question never moves a date that I've been given.
+10. For every day through the `--through` date, the checklist and the changes up to that day tell me
+    exactly which duties apply then, which may, and which are ruled out. No change is missed or
+    invented.
+11. However I answer the open questions, a duty that BEGINS is owed that day, and one that ENDS
+    isn't.
+12. Looking further ahead never alters the checklist, or a change that I was already shown.
 
 ## Other rules
 - A rule that only might be replaced stays on the checklist, awaiting an answer.
@@ -60,3 +69,20 @@ None.
   it gets a 429, 500, 502, 503 or 504. It waits as Retry-After asks, and gives up if that would take
   over 36 seconds in all. A reply that can't be understood isn't asked for again. Redirects aren't
   followed, and a reply may be up to 16 MiB, as the HTTP library has it.
+
+## Other rules for looking ahead
+- Each day is judged with the same answers, by that day's rules, definitions, replacements and ages.
+  A new version that leaves a duty standing as it did is no change.
+- Changes are in order of day, and then of id, as its text is written.
+- An entry has the title and source of that day's version, or of the last one if none is in force.
+  So it is with the title of a step or a replacement that it names.
+- An entry is OVERDUE exactly if it BEGINS, isn't done, and is due before today. A past date on a
+  MAY BEGIN is noted. An end cancels no deadline, here or on the checklist.
+- If the duty is done, any of its entries says when, has no deadline and needs no answer.
+- An entry needs each open question that its standing or its deadline waits for. A deadline after a
+  step that isn't surely finished waits only for those that decide whether something done counts.
+- The questions that entries need and the ranked list lacks follow once each, in published order.
+- A flaw in the records of any day from the start through the `--through` date gives no page and
+  exit code 4, and the message names the first such day. Later flaws don't matter.
+- A `--through` date that's out of range is refused before any request is made. A mistake in the
+  job's answers or steps is reported ahead of a flaw that begins after the start date.
