@@ -1,7 +1,7 @@
 import ./calendar { Period }
 import ./conditions { Condition, Truth }
 import ./flaws { Flaw }
-import ./helpers { asks, books, expired, facts, id, id_set, rule, start }
+import ./helpers { asks, books, day, expired, facts, id, id_set, rule, start }
 import ./records { Event }
 import ./samples { Sketches, answer_groups, job_of, law_of }
 
@@ -80,8 +80,6 @@ const unknowns: List<(Text, Condition)> = [
 fn question_at(at: Int) -> Id { id(unknowns[at].0) }
 
 fn step_name(at: Int) -> Text { "r{at}" }
-
-fn day(offset: Int) -> Date { start.plus_days(offset) else panic("that's near the start") }
 
 fn Strand.rule(self, at: Int) -> Rule {
   replaced = [@replaces, @also_replaces].filter_map(step => step_name(try step))

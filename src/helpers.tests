@@ -18,6 +18,9 @@ pub fn id_set(texts: [Str]) -> Set<Id> { Set.of(texts.map(text => id(text))) }
 pub const start = date("2027-03-01")  // A Monday.
 pub const expired = Period { through: date("2027-02-28") }
 
+// A number of days from the start.
+pub fn day(offset: Int) -> Date { start.plus_days(offset) else panic("that's near the start") }
+
 pub fn asks(name: Str) -> Condition { :answer(id(name), :yes) }
 
 pub fn rule(

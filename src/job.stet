@@ -89,6 +89,11 @@ pub fn Job.with_answer(self, question: Id, answer: Answer) -> Job {
   answered
 }
 
+// Ages are counted up to the start date, so this is the job as it's judged on a later day.
+pub fn Job.starting(self, day: Date) -> Job {
+  Job { ..self, facts: Facts { ..@facts, start: day } }
+}
+
 pub type Mistake =
   | no_such_question(Id)
   | wrong_answer(Question)

@@ -1,0 +1,64 @@
+// How the duties change after the start date. Each day is judged as if the job began then.
+import time { Date }
+import ./conditions { Knowledge, Truth }
+import ./duties { Status, status_of }
+import ./flaws { Flaw }
+import ./ids { Id }
+import ./job { Job }
+import ./law { Law }
+import ./records { Rule, Rulebook }
+
+// A duty that stands differently from the day before, when it stood as `was`. If no version is in
+// force, `status` is none and `rule` is the last one that was.
+pub data Change { day: Date, rule: Rule, was: Truth, status: Status?, done: Date? }
+
+pub table standing(status: Status?) -> Truth {
+  some(:applies)                                    => :yes
+  some(:awaits(_))                                  => :unknown
+  some(:ruled_out(_)) or some(:replaced(_)) or none => :no
+}
+
+pub data FlawedDay { day: Date, flaw: Flaw }
+
+// The law of one day, and how each duty in force stands under it. `job` starts on that day.
+type Snapshot { law: Law, job: Job, statuses: Map<Id, Status> }
+
+fn Snapshot.new(day: Date, books: [Rulebook], job: Job) -> Snapshot {
+  proved require books.all_distinct(book => book.authority)
+
+  law = Law.on(day, books) catch flaw { fail FlawedDay { day, flaw } }
+  moved = job.starting(day)
+  known = Knowledge(moved.facts, law.definitions)
+  statuses = Map.of(law.rules, rule => (rule.id, status_of(rule, law, known)))
+  Snapshot { law, job: moved, statuses }
+}
+
+// The changes after the start date, in order of day and then of id.
+pub fn look_ahead(books: [Rulebook], job: Job, through: Date) -> List<Change> {
+  proved require books.all_distinct(book => book.authority)
+
+  var latest = Snapshot(job.facts.start, books, job), changes = List<Change>()
+  for day in job.facts.start.through(through) {
+    next = Snapshot(day, books, job)
+    changes += next.changes_since(latest)
+    latest = next
+  }
+
+  changes
+}
+
+fn Snapshot.changes_since(self, before: Snapshot) -> List<Change> {
+  lapsed = before.law.rules.filter(rule => not @statuses.has(rule.id))
+  (@law.rules + lapsed)
+    .filter(rule => @standing_of(rule.id) != before.standing_of(rule.id))
+    .sorted_by(rule => "{rule.id}")
+    .map(rule => Change {
+      day: @job.facts.start,
+      rule,
+      was: before.standing_of(rule.id),
+      status: @statuses.get(rule.id),
+      done: @job.done.get(rule.id),
+    })
+}
+
+fn Snapshot.standing_of(self, id: Id) -> Truth { standing(@statuses.get(id)) }
