@@ -1,12 +1,10 @@
 import ./calendar { Period }
 import ./checklist { assemble }
 import ./conditions { Condition, Definition, always }
-import ./helpers { asks, books, date, day, facts, id, rule, start }
+import ./helpers { asks, books, date, day, days, facts, id, rule, start }
 import ./questions { Answer }
 
 const adult = Condition.answer(id("born"), :years_ago_at_least(18))
-
-fn days(first: Int, last: Int) -> Period { Period { from: day(first), through: day(last) } }
 
 // Each change as its day, its id, and how the duty stood before and after.
 fn turns(

@@ -21,6 +21,8 @@ pub const expired = Period { through: date("2027-02-28") }
 // A number of days from the start.
 pub fn day(offset: Int) -> Date { start.plus_days(offset) else panic("that's near the start") }
 
+pub fn days(first: Int, last: Int) -> Period { Period { from: day(first), through: day(last) } }
+
 pub fn asks(name: Str) -> Condition { :answer(id(name), :yes) }
 
 pub fn rule(

@@ -116,6 +116,16 @@ pub fn Law.issuer(self, id: Id) -> read Rulebook {
     else panic("a record is its publisher's own")
 }
 
+// The rule's version that's in force on a day, or else the last one that was, or else any.
+pub fn Law.version_on(self, day: Date, id: Id) -> Rule {
+  versions = @issuer(id).rules.filter(rule => rule.id == id)
+  versions.first_where(rule => rule.in_force.has(day))
+    else versions
+      .filter(rule => rule.in_force.through is some(last) and last < day)
+      .max_by(rule => rule.in_force.through else day)
+    else versions[0]
+}
+
 // One version of each rule that has none in force.
 pub fn Law.rules_out_of_force(self) -> List<Rule> {
   claim result.all_distinct(lapsed => lapsed.id)

@@ -1,7 +1,7 @@
 import ./calendar { Period }
 import ./conditions { always }
 import ./flaws { Flaw }
-import ./helpers { asks, books, date, expired, id, rule, start }
+import ./helpers { asks, books, date, day, expired, id, rule, start }
 
 fn flaw_in(rules: [Rule], definitions: [Definition] = []) -> Flaw? {
   _ = Law.on(start, books(rules, definitions)) catch flaw { return flaw }
@@ -26,6 +26,18 @@ test "a rule with no version in force is reported once" {
   earlier = rule("tax", in_force: expired)
   later = rule("tax", in_force: Period { from: date("2027-03-02") })
   expect Law.on(start, books([earlier, later])).rules_out_of_force() == [earlier]
+}
+
+test "a day's version is the one in force, or else the last that was" {
+  versions = [
+    rule("tax", in_force: Period { from: day(7), through: day(8) }),
+    rule("tax", in_force: Period { from: day(1), through: day(2) }),
+    rule("tax", in_force: Period { from: day(4), through: day(4) }),
+  ]
+  law = Law.on(start, books(versions))
+  for offset, at in [0, 1, 1, 1, 2, 2, 2, 0, 0, 0] {
+    expect law.version_on(day(offset), id("tax")) == versions[at]
+  }
 }
 
 test "a definition comes after those that it uses" {

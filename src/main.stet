@@ -1,4 +1,4 @@
-// first-hire JOB [--today DATE]
+// first-hire JOB [--today DATE] [--through DATE]
 //
 // Prints an employer's duties for a new job. NATIONAL_URL and LOCAL_URL say where the two rule
 // services are.
@@ -7,18 +7,25 @@ import io
 import system
 import time { Date }
 import zone
+import ./changes { look_ahead }
+import ./flaws { Flaw }
 import ./job { JobFile }
 import ./law { Law }
 import ./report
 import ./services { Services }
 
+const max_days_ahead = 2000
+
 // Lists an employer's duties for a new job, from the rule services at NATIONAL_URL and LOCAL_URL.
 data Options {
   job: cli.FileOrDash,  // a JSON file with the address, the start date and any answers
   today: Date?,         // the day to judge overdue duties by, in place of this computer's date
+  through: Date?,       // also list the changes up to this day, at most 2,000 days after the start
 }
 
-Options is cli.Cli { job as "JOB", today as "--today DATE" }
+Options is cli.Cli {
+  job as "JOB", today as "--today DATE", through as "--through DATE"
+}
 
 table Cause      | exit_code: u8 {
   bad_job        | 1
@@ -31,6 +38,11 @@ table Cause      | exit_code: u8 {
 data Failure { cause: Cause, message: Text }
 
 fn failure(cause: Cause, message: Str) -> Failure { Failure { cause, message } }
+
+fn flawed(flaw: Flaw, day: Date?) -> Failure {
+  when: Text = if day is some(first) { " on {first}" } else { "" }
+  failure(:flawed_records, "the published rules have a mistake{when}: {flaw.message()}")
+}
 
 fn read_job(file: cli.FileOrDash) -> JobFile {
   JobFile.parse(io.reader_or_stdin(file.path()).read_all())
@@ -82,6 +94,13 @@ fn run(options: Options) {
   services = Services.from_env() catch e { fail failure(:bad_setting, "{e}") }
   today = options.today else local_date()
   file = read_job(options.job) catch e { fail failure(:bad_job, "can't read the job: {e}") }
+  if options.through is some(last)
+      and not 0 <= time.days_between(file.start_date, last) <= max_days_ahead {
+    fail failure(
+      :bad_setting,
+      "--through must be from the start date, {file.start_date}, to {max_days_ahead.with_commas()} days after it",
+    )
+  }
 
   books = services.rulebooks(file.address) catch e {
     fail match e {
@@ -94,12 +113,18 @@ fn run(options: Options) {
   }
 
   law = Law.on(file.start_date, books) catch flaw {
-    fail failure(:flawed_records, "the published rules have a mistake: {flaw.message()}")
+    fail flawed(flaw, options.through.map(_ => file.start_date))
   }
 
   job = file.checked(law, today) catch mistake { fail failure(:bad_job, mistake.message()) }
 
-  io.write_stdout(report.render(file.address, law, job, today)) catch e {
+  var ahead = ""
+  if options.through is some(last) {
+    changes = look_ahead(books, job, last) catch e { fail flawed(e.flaw, e.day) }
+    ahead = report.render_changes(changes, law, job, today)
+  }
+
+  io.write_stdout(report.render(file.address, law, job, today) + ahead) catch e {
     fail failure(:output_lost, "the checklist is incomplete: {e}")
   }
 }

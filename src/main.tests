@@ -4,7 +4,8 @@ import server/scenarios {
   Behavior, CommandResult, FakeResponse, PeerRequest, Peers, checkpoint, peer_address, run_command,
   set_peer, set_peer_behavior, start_command, wait,
 }
-import ./helpers { asks, books, id, rule }
+import ./calendar { Period }
+import ./helpers { asks, books, day, id, rule }
 import ./ids { Name }
 import ./records { Rulebook }
 
@@ -409,6 +410,47 @@ test "a checklist that can't be written is a failure" {
     process = start_command("job")
     process.close_output()
     expect process.wait_for_exit(1m) == 5
+  })
+}
+
+// ## Looking ahead
+
+test "the changes follow the same page, after the same requests" {
+  with_services(() => {
+    since = checkpoint()
+    expect run_command("job").stdout == checklist
+    count = since.outgoing_calls("GET /").size
+    expect run_command("job --through {day(each(0, 2000))}")
+      == CommandResult { stdout: checklist + "\nCHANGES AHEAD (0)\n" }
+    expect count == 5 and since.outgoing_calls("GET /").size == 10
+  })
+}
+
+test "a day that's out of range, or isn't one, is refused before any request" {
+  through = each("{day(-1)}", "{day(2001)}", "0000-01-01", "9999-12-31", "2027-02-30", "soon")
+  with_services(() => {
+    since = checkpoint()
+    expect_refusal(run_command("job --through {through}"), 2, "--through")
+    expect since.outgoing_calls("GET /").is_empty()
+  })
+}
+
+test "the first day with a flaw is named, even if it's the start date" {
+  first = each(0, 1, 9)
+  body =
+    book_json(books([rule("register"), rule("register", in_force: Period { from: day(first) })])[0])
+  with_services(() => {
+    set_peer_behavior("national", Behavior { body })
+    expect_refusal(
+      run_command("job --through {day(9)}"),
+      4,
+      "have a mistake on {day(first)}: two versions of national/register are in force",
+    )
+    if first == 0 {
+      expect_refusal(run_command("job"), 4, "have a mistake: two versions")
+    } else {
+      expect run_command("job --through {day(first - 1)}").exit_code == 0
+    }
   })
 }
 

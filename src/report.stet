@@ -1,8 +1,12 @@
 // The checklist as the employer reads it.
+part report_ahead
+
 import printf
 import time { Date }
 import ./calendar { Weekday, weekday_on }
+import ./changes { Change, standing }
 import ./checklist { Item, assemble, is_item_for }
+import ./conditions { Truth }
 import ./deadlines { Due }
 import ./duties { truth_of_duty }
 import ./ids { Id }
@@ -204,7 +208,7 @@ fn Page.entry(self, item: Item) -> Entry {
   rule = item.rule
   section: Section = match item.status {
     :ruled_out(questions) => return @left_off(rule, @reasons(questions))
-    :replaced(id) => return @left_off(rule, ["Replaced by {@title(id)} ({id})."])
+    :replaced(id) => return @left_off(rule, [@replacement(id)])
     :applies => :to_do
     :awaits(_) => :awaiting
   }
@@ -257,6 +261,8 @@ fn Page.reasons(self, questions: Set<Id>) -> List<Text> {
   if questions.is_empty() { return ["Its condition can never be met."] }
   questions.map(id => "You answered: {@law.questions[id].text} {@job.facts.answers[id].in_words()}")
 }
+
+fn Page.replacement(self, id: Id) -> Text { "Replaced by {@title(id)} ({id})." }
 
 // Such as "5 business days before the start date".
 fn Page.deadline(self, deadline: Deadline) -> Text {

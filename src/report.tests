@@ -1,5 +1,6 @@
+import ./changes { look_ahead }
 import ./conditions { Condition }
-import ./helpers { asks, books, date, expired, facts, id, rule, start }
+import ./helpers { asks, books, date, day, days, expired, facts, id, rule, start }
 import ./records { Event, Offset }
 import ./samples { Sketches, job_of, law_of }
 
@@ -170,4 +171,54 @@ test "every rule is on the page once, with its source" (sketches: Sketches, pick
   law = law_of(sketches)
   page = render("1 Mill Lane", law, job_of(picks), start)
   for each in law.rules { expect page.count("Act 1 ({each.id})\n") == 1 }
+}
+
+// ## Changes ahead
+
+fn changes_of(rules: [Rule], job: Job = Job { facts: facts() }, today: Date = start) -> Text {
+  published = books(rules)
+  render_changes(look_ahead(published, job, day(30)), Law.on(start, published), job, today)
+}
+
+test "each kind of change is named, with that day's version or the last one" {
+  expect changes_of([
+    rule("tax", asks("drives"), in_force: days(1, 1)),
+    Rule { ..rule("tax", in_force: days(2, 2)), title: "Pay", source: "Act 2" },
+    Rule { ..rule("tax", asks("drives"), in_force: days(3, 3)), title: "Pay up", source: "Act 3" },
+    Rule { ..rule("tax", asks("drives"), in_force: days(4, 4)), title: "Remit", source: "Act 4" },
+  ]) == """
+
+    CHANGES AHEAD (4)
+    Tue 2027-03-02  MAY BEGIN  Do tax
+        Source: Nation, Act 1 (national/tax)
+    Wed 2027-03-03  BEGINS  Pay
+        It may have begun sooner.
+        Source: Nation, Act 2 (national/tax)
+    Thu 2027-03-04  MAY END  Pay up
+        Source: Nation, Act 3 (national/tax)
+    Sat 2027-03-06  ENDS  Remit
+        It's no longer in force.
+        Source: Nation, Act 4 (national/tax)
+
+    """
+}
+
+test "a duty that ends says why, and when it was done" {
+  page = changes_of(
+    [
+      rule("tax", in_force: days(0, 0)),
+      rule("tax", asks("nights"), in_force: days(1, 99)),
+      rule("poster"),
+      rule("town/poster", in_force: days(0, 0)),
+      Rule { ..rule("town/poster", replaces: ["poster"], in_force: days(1, 99)), title: "Post" },
+    ],
+    Job { facts: facts(), done: Map.of_pairs([(id("tax"), day(-3))]) },
+  )
+  expect page.contains("ENDS  Do poster\n    Replaced by \"Post\" (town/poster).\n    Source")
+  expect page.contains("ENDS  Do tax\n    You answered: nights? no\n    Done on Fri 2027-02-26.\n")
+}
+
+test "a service's text can't forge a change" {
+  page = changes_of([Rule { ..rule("tax", in_force: days(1, 99)), title: "Tax\nForged" }])
+  expect page.contains("BEGINS  Tax\u{fffd}Forged\n")
 }
