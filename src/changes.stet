@@ -1,6 +1,7 @@
 // How the duties change after the start date. Each day is judged as if the job began then.
 import time { Date }
 import ./conditions { Knowledge, Truth }
+import ./deadlines { LaterDue, Timeline }
 import ./duties { Status, status_of }
 import ./flaws { Flaw }
 import ./ids { Id }
@@ -9,19 +10,44 @@ import ./law { Law }
 import ./records { Rule, Rulebook }
 
 // A duty that stands differently from the day before, when it stood as `was`. If no version is in
-// force, `status` is none and `rule` is the last one that was.
-pub data Change { day: Date, rule: Rule, was: Truth, status: Status?, done: Date? }
+// force, `status` is none and `rule` is the last one that was. It has a `deadline` if it begins, or
+// may begin, and isn't done.
+pub data Change {
+  day: Date,
+  rule: Rule,
+  was: Truth,
+  status: Status?,
+  done: Date?,
+  deadline: LaterDue?,
+}
 
-pub table standing(status: Status?) -> Truth {
+table standing(status: Status?) -> Truth {
   some(:applies)                                    => :yes
   some(:awaits(_))                                  => :unknown
   some(:ruled_out(_)) or some(:replaced(_)) or none => :no
 }
 
+pub table Turn | label: Str {
+  begins       | "BEGINS"
+  may_begin    | "MAY BEGIN"
+  may_end      | "MAY END"
+  ends         | "ENDS"
+}
+
+// The two have to differ.
+table turn(was: Truth, now: Truth) -> Turn {
+  _    | :yes     => :begins
+  :yes | :unknown => :may_end
+  _    | :unknown => :may_begin
+  _    | :no      => :ends
+}
+
+pub fn Change.turn(self) -> Turn { turn(@was, standing(@status)) }
+
 pub data FlawedDay { day: Date, flaw: Flaw }
 
 // The law of one day, and how each duty in force stands under it. `job` starts on that day.
-type Snapshot { law: Law, job: Job, statuses: Map<Id, Status> }
+type Snapshot { law: Law, job: Job, known: Knowledge, statuses: Map<Id, Status> }
 
 fn Snapshot.new(day: Date, books: [Rulebook], job: Job) -> Snapshot {
   proved require books.all_distinct(book => book.authority)
@@ -30,7 +56,7 @@ fn Snapshot.new(day: Date, books: [Rulebook], job: Job) -> Snapshot {
   moved = job.starting(day)
   known = Knowledge(moved.facts, law.definitions)
   statuses = Map.of(law.rules, rule => (rule.id, status_of(rule, law, known)))
-  Snapshot { law, job: moved, statuses }
+  Snapshot { law, job: moved, known, statuses }
 }
 
 // The changes after the start date, in order of day and then of id.
@@ -49,16 +75,17 @@ pub fn look_ahead(books: [Rulebook], job: Job, through: Date) -> List<Change> {
 
 fn Snapshot.changes_since(self, before: Snapshot) -> List<Change> {
   lapsed = before.law.rules.filter(rule => not @statuses.has(rule.id))
-  (@law.rules + lapsed)
+  changed = (@law.rules + lapsed)
     .filter(rule => @standing_of(rule.id) != before.standing_of(rule.id))
     .sorted_by(rule => "{rule.id}")
-    .map(rule => Change {
-      day: @job.facts.start,
-      rule,
-      was: before.standing_of(rule.id),
-      status: @statuses.get(rule.id),
-      done: @job.done.get(rule.id),
-    })
+  timeline = Timeline(@law, @job, @known)
+  changed.map(rule => {
+    was = before.standing_of(rule.id)
+    done = @job.done.get(rule.id)
+    has_deadline = turn(was, @standing_of(rule.id)) is :begins | :may_begin and done is none
+    deadline: LaterDue? = if has_deadline { timeline.later_due(rule) } else { none }
+    Change { day: @job.facts.start, rule, was, status: @statuses.get(rule.id), done, deadline }
+  })
 }
 
 fn Snapshot.standing_of(self, id: Id) -> Truth { standing(@statuses.get(id)) }

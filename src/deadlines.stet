@@ -21,6 +21,11 @@ pub type Due =
 
 pub type Obstacle = step_not_required(Id) | outside_calendar(rule: Id) | out_of_range
 
+// The deadline of a duty that begins after the start date. One that counts from an unfinished step
+// has no date, even if it awaits no question.
+pub data LaterDue { from: Basis, due: Due }
+pub type Basis = event | beginning | unfinished_step(Id)
+
 pub spec fn Due.day(self) -> Day {
   match self {
     :on(date, assuming) => :on(date, assuming)
@@ -105,7 +110,37 @@ pub fn Timeline.due(self, rule: Rule) -> Due {
     result.waits_for(question) == day_waits_for(rule.due.from, question, @law, @job, @steps)
   }
 
-  event: Due = match rule.due.from {
+  @count_from(@event_day(rule.due.from), rule)
+}
+
+// The rule's deadline, for a duty that begins on the day that this job starts. It counts from that
+// day if its event was earlier, and never supposes that a step will be done.
+pub fn Timeline.later_due(self, rule: Rule) -> LaterDue {
+  proved require @law.rules.has(rule)
+
+  begins = @job.facts.start
+  event = @event_day(rule.due.from)
+  var is_past = rule.due.from is :start or event is :on(date, _) and date < begins
+  if rule.due.from is :step(id) {
+    finish = @finishes[id]
+    sure = finish.sure
+      else return LaterDue { from: :unfinished_step(id), due: :awaits(finish.questions()) }
+
+    // Answers can only make a finish earlier, so here they can't change the date.
+    if event is :awaits(_) and sure <= begins { is_past = true }
+  }
+
+  if is_past {
+    return LaterDue { from: :beginning, due: @count_from(:on(begins, none), rule) }
+  }
+
+  LaterDue { from: :event, due: @count_from(event, rule) }
+}
+
+fn Timeline.event_day(self, event: Event) -> Due {
+  claim is_day_of(result, event, @law, @job, @steps)
+
+  match event {
     :start => :on(@job.facts.start, none)
     :step(id) => @days[id]
     :answer(id) => match @job.facts.answers.get(id) {
@@ -114,8 +149,13 @@ pub fn Timeline.due(self, rule: Rule) -> Due {
       some(_) => panic("a deadline's question is answered by a date")
     }
   }
+}
 
-  prove is_day_of(event, rule.due.from, @law, @job, @steps)
+fn Timeline.count_from(self, take event: Due, rule: Rule) -> Due {
+  proved require @law.rules.has(rule)
+  claim result.day() == counted_from(event.day(), rule, @law)
+  claim every question: Id { result.waits_for(question) == event.waits_for(question) }
+
   :on(from, assuming) = event else return event
 
   match rule.due.plus {

@@ -66,6 +66,9 @@ pub fn Finish.questions_before(self, limit: Date) -> Set<Id> {
   questions
 }
 
+// The questions that decide whether anything that was done counts.
+pub fn Finish.questions(self) -> Set<Id> { Set.of(@doubts.keys()) }
+
 fn first_of(best: Date?, day: Date) -> Date {
   claim result == sooner(best, day)
 

@@ -4,16 +4,15 @@ part report_ahead
 import printf
 import time { Date }
 import ./calendar { Weekday, weekday_on }
-import ./changes { Change, standing }
+import ./changes { Change }
 import ./checklist { Item, assemble, is_item_for }
-import ./conditions { Truth }
-import ./deadlines { Due }
+import ./deadlines { Due, LaterDue }
 import ./duties { truth_of_duty }
 import ./ids { Id }
 import ./job { Job }
 import ./law { Law }
 import ./ranking { OpenQuestion, rank_questions }
-import ./records { Deadline, Rule }
+import ./records { Deadline, Offset, Rule }
 import ./schedule { deadline_of }
 
 table Section | heading: Str                    | mark: Str {
@@ -272,16 +271,19 @@ fn Page.deadline(self, deadline: Deadline) -> Text {
     :answer(id) => "the date that answers \"{@law.questions[id].text}\""
   }
 
-  (count, unit) = match deadline.plus {
+  if distance(deadline.plus) is some(words) { return "{words} {event}" }
+  if deadline.from is :step(_) { "on the same day as {event}" } else { "on {event}" }
+}
+
+// Such as "5 business days before", or none for the same day.
+fn distance(offset: Offset) -> Text? {
+  (count, unit) = match offset {
     :days(days) => (days, "day")
     :business_days(days) => (days, "business day")
   }
 
-  if count == 0 {
-    return if deadline.from is :step(_) { "on the same day as {event}" } else { "on {event}" }
-  }
-
-  "{count.abs().with_noun(unit)} {if count < 0 { "before" } else { "after" }} {event}"
+  if count == 0 { return none }
+  "{count.abs().with_noun(unit)} {if count < 0 { "before" } else { "after" }}"
 }
 
 fn Page.caveat(self, due: Due) -> Text? {

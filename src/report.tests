@@ -1,8 +1,11 @@
 import ./changes { look_ahead }
 import ./conditions { Condition }
 import ./helpers { asks, books, date, day, days, expired, facts, id, rule, start }
-import ./records { Event, Offset }
+import ./questions { Answer }
+import ./records { Event }
 import ./samples { Sketches, job_of, law_of }
+
+const payday = Event.answer(id("payday"))
 
 fn page_of(rules: [Rule], job: Job = Job { facts: facts() }) -> Text {
   render("1 Mill Lane", Law.on(start, books(rules)), job, today: start)
@@ -91,7 +94,6 @@ test "a date that may move, or is missing, is explained" {
 }
 
 test "a deadline is put into words" {
-  payday = Event.answer(id("payday"))
   (from, plus, words) = each(
     (Event.start, Offset.days(0), "on the start date"),
     (Event.start, Offset.days(30), "30 days after the start date"),
@@ -190,8 +192,10 @@ test "each kind of change is named, with that day's version or the last one" {
 
     CHANGES AHEAD (4)
     Tue 2027-03-02  MAY BEGIN  Do tax
+        Due Tue 2027-03-02, on the day it begins.
         Source: Nation, Act 1 (national/tax)
     Wed 2027-03-03  BEGINS  Pay
+        Due Wed 2027-03-03, on the day it begins.
         It may have begun sooner.
         Source: Nation, Act 2 (national/tax)
     Thu 2027-03-04  MAY END  Pay up
@@ -221,4 +225,76 @@ test "a duty that ends says why, and when it was done" {
 test "a service's text can't forge a change" {
   page = changes_of([Rule { ..rule("tax", in_force: days(1, 99)), title: "Tax\nForged" }])
   expect page.contains("BEGINS  Tax\u{fffd}Forged\n")
+}
+
+// The notes on a duty that begins on Monday 8 March. It may count from "tax", which the levy
+// replaces if the worker drives.
+fn notes_on(
+  from: Event,
+  plus: Offset = :days(2),
+  done: [(Str, Int)] = [],
+  answers: [(Str, Answer)] = [],
+) -> List<Text> {
+  rules = [
+    rule("town/log", from: from, plus: plus, in_force: days(7, 99)),
+    rule("tax", in_force: days(0, 3)),
+    Rule { ..rule("tax", in_force: days(4, 99)), title: "Pay" },
+    rule("levy", asks("drives"), replaces: ["tax"], in_force: days(7, 99)),
+  ]
+  job = Job { facts: facts(answers), done: Map.of(done, ((name, at)) => (id(name), day(at))) }
+  (_, some(entry)) = changes_of(rules, job).cut_text("Mon 2027-03-08  BEGINS  Do town/log\n")
+    else panic("the log begins")
+  entry.cut_text("    Source").0.lines().map(line => "{line.trim()}")
+}
+
+const tax = Event.step(id("tax"))
+
+test "a deadline counts from its event, or from the change if that's later" {
+  from_change: List<Text> = ["Due Wed 2027-03-10, 2 days after it begins."]
+  expect notes_on(:start) == from_change
+  expect notes_on(:start, :days(-1)) == ["Due Sun 2027-03-07, 1 day before it begins."]
+  expect notes_on(tax, done: [("tax", 6)]) == from_change
+  expect notes_on(tax, done: [("tax", 7)]) == [`Due Wed 2027-03-10, 2 days after "Pay".`]
+  expect notes_on(tax, done: [("tax", 8)]) == [`Due Thu 2027-03-11, 2 days after "Pay".`]
+  expect notes_on(payday, answers: [("payday", :date(day(6)))]) == from_change
+  expect notes_on(payday, answers: [("payday", :date(day(40)))])
+    == [`Due Mon 2027-04-12, 2 days after the date that answers "payday?".`]
+}
+
+test "a change's business days are its issuer's, as far as the calendar goes" {
+  expect notes_on(:start, :business_days(3))
+    == ["Due Sun 2027-03-14, 3 business days after it begins."]
+  expect notes_on(:start, :business_days(400))
+    == ["Due 400 business days after it begins.", "Town hasn't listed its holidays for those days."]
+}
+
+const after_tax = `Due 2 days after "Pay", or counting from the day it begins if that's later.`
+const unfinished = `It has no date until "Pay" (national/tax) is surely finished.`
+
+test "a change has no date until its step is surely finished, by that day's rules" {
+  expect notes_on(tax) == [after_tax, unfinished]
+  expect notes_on(tax, done: [("levy", 9)]) == [after_tax, unfinished]
+  expect notes_on(tax, done: [("levy", 9)], answers: [("drives", :yes_no(false))])
+    == [after_tax, unfinished]
+  expect notes_on(tax, done: [("levy", 9), ("tax", 12)], answers: [("drives", :yes_no(true))])
+    == [`Due Fri 2027-03-12, 2 days after "Pay".`]
+}
+
+test "a finish that may have been earlier holds up the date only if it could move it" {
+  expect notes_on(tax, done: [("levy", 1), ("tax", 8)]) == [after_tax]
+  expect notes_on(tax, done: [("levy", 1), ("tax", each(6, 7))])
+    == ["Due Wed 2027-03-10, 2 days after it begins."]
+}
+
+test "a change is overdue once its date has passed, even after the duty ends, unless it's done" {
+  rules = [rule("tax", in_force: days(1, 1)), rule("fee", asks("drives"), in_force: days(1, 1))]
+  expect not changes_of(rules, today: day(1)).contains("OVERDUE")
+  page = changes_of(rules, today: day(each(2, 9)))
+  expect page.contains("Do tax\n    Due Tue 2027-03-02, on the day it begins.\n    OVERDUE.\n")
+  expect page.count("OVERDUE") == 1 and page.count("This date has passed.") == 1
+
+  done = Map.of_pairs([(id("tax"), day(5)), (id("fee"), day(5))])
+  finished = changes_of(rules, Job { facts: facts(), done }, day(9))
+  expect finished.count("    Done on Sat 2027-03-06.\n") == 4
+  expect not finished.contains("Due") and not finished.contains("OVERDUE")
 }

@@ -7,18 +7,12 @@ pub fn render_changes(changes: [Change], law: Law, job: Job, today: Date) -> Tex
   as_text(title + changes.flat_map(change => change_lines(change, law, job, today)))
 }
 
-table turn(was: Truth, now: Truth) -> Str {
-  _    | :yes     => "BEGINS"
-  :yes | :unknown => "MAY END"
-  _    | :unknown => "MAY BEGIN"
-  _    | :no      => "ENDS"
-}
-
 fn change_lines(change: Change, law: Law, job: Job, today: Date) -> List<Text> {
   page = Page { law, job, today, titles: titles_for(change, law) }
-  headline =
-    "{with_weekday(change.day)}  {turn(change.was, standing(change.status))}  {change.rule.title}"
-  var notes = page.explanation(change)
+  headline = "{with_weekday(change.day)}  {change.turn().label}  {change.rule.title}"
+  var notes = List<Text>()
+  if change.deadline is some(deadline) { notes += page.deadline_notes(deadline, change) }
+  notes += page.explanation(change)
   if change.done is some(day) { notes.push("Done on {with_weekday(day)}.") }
 
   page.with_source(headline, notes, change.rule)
@@ -27,8 +21,39 @@ fn change_lines(change: Change, law: Law, job: Job, today: Date) -> List<Text> {
 // The titles that the rules which an entry may name have on its day.
 fn titles_for(change: Change, law: Law) -> Map<Id, Text> {
   var named = List<Id>()
+  if change.deadline is not none and change.rule.due.from is :step(id) { named.push(id) }
   if change.status is some(:replaced(id)) { named.push(id) }
   Map.of(named, id => (id, law.version_on(change.day, id).title))
+}
+
+fn Page.deadline_notes(self, deadline: LaterDue, change: Change) -> List<Text> {
+  counting: Text = match deadline.from {
+    :beginning => if distance(change.rule.due.plus) is some(words) {
+      "{words} it begins"
+    } else {
+      "on the day it begins"
+    }
+    :event if deadline.due is not :awaits(_) => @deadline(change.rule.due)
+    :event | :unfinished_step(_) =>
+      "{@deadline(change.rule.due)}, or counting from the day it begins if that's later"
+  }
+
+  :on(date, _) = deadline.due else {
+    caveat: Text? = if deadline.from is :unfinished_step(id) {
+      "It has no date until {@title(id)} ({id}) is surely finished."
+    } else {
+      @caveat(deadline.due)
+    }
+
+    return if caveat is some(reason) { ["Due {counting}.", reason] } else { ["Due {counting}."] }
+  }
+
+  var notes: List<Text> = ["Due {with_weekday(date)}, {counting}."]
+  if date < @today {
+    notes.push(if change.turn() == :begins { "OVERDUE." } else { "This date has passed." })
+  }
+
+  notes
 }
 
 fn Page.explanation(self, change: Change) -> List<Text> {
