@@ -44,6 +44,15 @@ table turn(was: Truth, now: Truth) -> Turn {
 
 pub fn Change.turn(self) -> Turn { turn(@was, standing(@status)) }
 
+// The open questions that the duty's standing or its deadline waits for.
+pub fn Change.open_questions(self) -> Set<Id> {
+  var open = Set<Id>()
+  if @done is not none { return open }
+  if @status is some(:awaits(questions)) { open.add_all(questions) }
+  if @deadline is some(deadline) and deadline.due is :awaits(questions) { open.add_all(questions) }
+  open
+}
+
 pub data FlawedDay { day: Date, flaw: Flaw }
 
 // The law of one day, and how each duty in force stands under it. `job` starts on that day.

@@ -182,7 +182,7 @@ fn settled_by(
 }
 
 // For each open question, where the items that wait for it are in the checklist.
-fn waiting_items(law: Law, job: Job) -> Map<Id, List<Size>> {
+pub fn waiting_items(law: Law, job: Job) -> Map<Id, List<Size>> {
   claim every id: Id {
     if result.get(id) is some(found) {
       found.size > 0 and found == waiting_for(id, law, job)

@@ -11,7 +11,8 @@ import ./duties { truth_of_duty }
 import ./ids { Id }
 import ./job { Job }
 import ./law { Law }
-import ./ranking { OpenQuestion, rank_questions }
+import ./questions { Question }
+import ./ranking { OpenQuestion, rank_questions, waiting_items }
 import ./records { Deadline, Offset, Rule }
 import ./schedule { deadline_of }
 
@@ -218,7 +219,7 @@ fn Page.entry(self, item: Item) -> Entry {
   var notes: List<Text> = ["Due {@deadline(rule.due)}."]
   if lateness(item, @today) is some(warning) { notes.push(warning) }
   if @caveat(item.due) is some(caveat) { notes.push(caveat) }
-  notes += item.open_questions().map(id => "Needs an answer: {@law.questions[id].text}")
+  notes += @needs(item.open_questions())
 
   @listed(rule, section, date, notes)
 }
@@ -259,6 +260,10 @@ fn Page.with_source(self, headline: Str, notes: [Text], rule: Rule) -> List<Text
 fn Page.reasons(self, questions: Set<Id>) -> List<Text> {
   if questions.is_empty() { return ["Its condition can never be met."] }
   questions.map(id => "You answered: {@law.questions[id].text} {@job.facts.answers[id].in_words()}")
+}
+
+fn Page.needs(self, questions: Set<Id>) -> List<Text> {
+  questions.map(id => "Needs an answer: {@law.questions[id].text}")
 }
 
 fn Page.replacement(self, id: Id) -> Text { "Replaced by {@title(id)} ({id})." }
@@ -313,11 +318,11 @@ fn question_lines(number: Int, open: OpenQuestion) -> List<Text> {
   }
 
   question = open.question
-  [
-    "{"{number}.".pad_end(3)} {question.text}",
-    "    {effect}",
-    "    Answer \"{question.id}\" with {question.kind.hint()}.",
-  ]
+  ["{"{number}.".pad_end(3)} {question.text}", "    {effect}", how_to_answer(question)]
+}
+
+fn how_to_answer(question: Question) -> Text {
+  "    Answer \"{question.id}\" with {question.kind.hint()}."
 }
 
 fn with_weekday(date: Date) -> Text {

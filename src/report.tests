@@ -193,16 +193,22 @@ test "each kind of change is named, with that day's version or the last one" {
     CHANGES AHEAD (4)
     Tue 2027-03-02  MAY BEGIN  Do tax
         Due Tue 2027-03-02, on the day it begins.
+        Needs an answer: drives?
         Source: Nation, Act 1 (national/tax)
     Wed 2027-03-03  BEGINS  Pay
         Due Wed 2027-03-03, on the day it begins.
         It may have begun sooner.
         Source: Nation, Act 2 (national/tax)
     Thu 2027-03-04  MAY END  Pay up
+        Needs an answer: drives?
         Source: Nation, Act 3 (national/tax)
     Sat 2027-03-06  ENDS  Remit
         It's no longer in force.
         Source: Nation, Act 4 (national/tax)
+
+    QUESTIONS FOR LATER
+    -   drives?
+        Answer "national/drives" with true or false.
 
     """
 }
@@ -269,11 +275,12 @@ test "a change's business days are its issuer's, as far as the calendar goes" {
 }
 
 const after_tax = `Due 2 days after "Pay", or counting from the day it begins if that's later.`
+const needs_drives = "Needs an answer: drives?"
 const unfinished = `It has no date until "Pay" (national/tax) is surely finished.`
 
 test "a change has no date until its step is surely finished, by that day's rules" {
   expect notes_on(tax) == [after_tax, unfinished]
-  expect notes_on(tax, done: [("levy", 9)]) == [after_tax, unfinished]
+  expect notes_on(tax, done: [("levy", 9)]) == [after_tax, unfinished, needs_drives]
   expect notes_on(tax, done: [("levy", 9)], answers: [("drives", :yes_no(false))])
     == [after_tax, unfinished]
   expect notes_on(tax, done: [("levy", 9), ("tax", 12)], answers: [("drives", :yes_no(true))])
@@ -281,7 +288,7 @@ test "a change has no date until its step is surely finished, by that day's rule
 }
 
 test "a finish that may have been earlier holds up the date only if it could move it" {
-  expect notes_on(tax, done: [("levy", 1), ("tax", 8)]) == [after_tax]
+  expect notes_on(tax, done: [("levy", 1), ("tax", 8)]) == [after_tax, needs_drives]
   expect notes_on(tax, done: [("levy", 1), ("tax", each(6, 7))])
     == ["Due Wed 2027-03-10, 2 days after it begins."]
 }
@@ -297,4 +304,43 @@ test "a change is overdue once its date has passed, even after the duty ends, un
   finished = changes_of(rules, Job { facts: facts(), done }, day(9))
   expect finished.count("    Done on Sat 2027-03-06.\n") == 4
   expect not finished.contains("Due") and not finished.contains("OVERDUE")
+  expect not finished.contains("Needs an answer") and not finished.contains("QUESTIONS")
+}
+
+test "a change needs the answers for its standing, and for its deadline if it has one" {
+  page = changes_of([
+    rule("a", from: payday, in_force: days(1, 99)),
+    rule("b", asks("drives"), payday, in_force: days(1, 99)),
+    rule("c", from: payday, in_force: days(0, 0)),
+    rule("c", asks("drives"), payday, in_force: days(1, 99)),
+  ])
+  due =
+    `Due on the date that answers "payday?", or counting from the day it begins if that's later.`
+  expect page.contains("BEGINS  Do a\n    {due}\n    Needs an answer: payday?\n    Source")
+  expect page.contains(
+    "Do b\n    {due}\n    {needs_drives}\n    Needs an answer: payday?\n    Source"
+  )
+  expect page.contains("MAY END  Do c\n    {needs_drives}\n    Source")
+}
+
+test "the questions for later are those that aren't ranked, once each and in published order" {
+  long = Condition.answer(id("hours"), :at_least(20))
+  expect changes_of([
+    rule("now", long),
+    rule("a", long, payday, in_force: days(1, 99)),
+    rule("b", asks("drives"), payday, in_force: days(2, 99)),
+    rule("c", :answer(id("trade"), :one_of(["cafe"])), in_force: days(31, 99)),
+  ])
+    .ends_with("""
+      (national/b)
+
+      QUESTIONS FOR LATER
+      -   drives?
+          Answer "national/drives" with true or false.
+      -   payday?
+          Answer "national/payday" with a date, as "YYYY-MM-DD".
+
+      """)
+  expect changes_of([rule("now", long), rule("a", long, in_force: days(1, 99))])
+    .ends_with("    Needs an answer: hours?\n    Source: Nation, Act 1 (national/a)\n")
 }

@@ -4,7 +4,23 @@ part of report
 // This follows the checklist. `law` is that of the start date.
 pub fn render_changes(changes: [Change], law: Law, job: Job, today: Date) -> Text {
   title: List<Text> = ["", "CHANGES AHEAD ({changes.size})"]
-  as_text(title + changes.flat_map(change => change_lines(change, law, job, today)))
+  entries = changes.flat_map(change => change_lines(change, law, job, today))
+  as_text(title + entries + later_section(questions_for_later(changes, law, job)))
+}
+
+// The questions that a change needs and the ranked list lacks, in published order.
+fn questions_for_later(changes: [Change], law: Law, job: Job) -> List<Question> {
+  needed = Set.of(changes.flat_map(change => change.open_questions().keys()))
+  ranked = waiting_items(law, job)
+  law.questions.values().filter(question => needed.has(question.id) and not ranked.has(question.id))
+}
+
+fn later_section(questions: [Question]) -> List<Text> {
+  if questions.is_empty() { return [] }
+  var lines: List<Text> = ["", "QUESTIONS FOR LATER"]
+  for question in questions { lines += ["-   {question.text}", how_to_answer(question)] }
+
+  lines
 }
 
 fn change_lines(change: Change, law: Law, job: Job, today: Date) -> List<Text> {
@@ -14,6 +30,7 @@ fn change_lines(change: Change, law: Law, job: Job, today: Date) -> List<Text> {
   if change.deadline is some(deadline) { notes += page.deadline_notes(deadline, change) }
   notes += page.explanation(change)
   if change.done is some(day) { notes.push("Done on {with_weekday(day)}.") }
+  notes += page.needs(change.open_questions())
 
   page.with_source(headline, notes, change.rule)
 }
