@@ -1,0 +1,126 @@
+#!/usr/bin/env python3
+# Runs the built program, $PROGRAM, with --through on the demo's rules and bakery job. Each case
+# lists all of its changes, and the dates were worked out by hand.
+import copy
+import json
+import os
+import pathlib
+import subprocess
+import sys
+
+DEMO = pathlib.Path(__file__).resolve().parent.parent / "demo"
+sys.path.insert(0, str(DEMO))
+import services
+
+BORN, EARLY = "national/birth-date", "millbrook/early-shifts"
+
+
+def run(through, start="2027-03-01", answers={}, done={}, today="2027-06-01", rule=None):
+    books = {book["authority"]: book for book in copy.deepcopy(services.RULEBOOKS)}
+    if rule:
+        books[rule["id"].split("/")[0]]["rules"].append(rule)
+
+    job = json.loads((DEMO / "bakery.json").read_text()) | {"start_date": start, "done": done}
+    job["answers"] |= answers
+    command = [os.environ["PROGRAM"], "-", "--today", today] + (["--through", through] if through else [])
+    with services.serving(rulebooks=books.values()) as environment:
+        return subprocess.run(command, input=json.dumps(job), env=environment, text=True, capture_output=True, timeout=60)
+
+
+def expect_changes(entries, through, later="", **job):
+    """Expects the page that's printed without the option, and then just these entries."""
+    plain, result = run(None, **job), run(through, **job)
+    assert plain.returncode == result.returncode == 0, result.stderr
+    assert result.stdout == f"{plain.stdout}\nCHANGES AHEAD ({len(entries)})\n{''.join(entries)}{later}", result.stdout
+
+
+def entries_for(title, source):
+    return lambda turn, *notes: "\n    ".join([f"{turn}  {title}", *notes, f"Source: {source}\n"])
+
+
+pension = entries_for("Enrol the worker in a pension", "Republic of Arden, Pensions Act s. 2 (national/pension)")
+statement = entries_for("Give the worker a pay range statement", "Northshire County, Fair Pay Order 3 (northshire/pay-statement)")
+youth = entries_for("Get a permit for a minor's early shifts", "Town of Millbrook, Bylaw 22 (millbrook/youth-permit)")
+card = entries_for("Apply for a county food handler's card", "Northshire County, Health Code 7.2 (northshire/food-card)")
+permit = entries_for("Get a permit", "Town of Millbrook, Bylaw (millbrook/permit)")
+log = entries_for("Keep a log", "Republic of Arden, Act (national/log)")
+
+# A new definition covers a short job, and then a new rule begins.
+short = {"start": "2027-06-28", "answers": {"national/weekly-hours": 15, BORN: "1990-05-05"}}
+JULY, DUE = "Thu 2027-07-01  BEGINS", "Due Sat 2027-07-31, 30 days after it begins."
+SEPTEMBER = statement("Wed 2027-09-01  BEGINS", "Due Wed 2027-09-01, on the day it begins.")
+expect_changes([pension(JULY, DUE), SEPTEMBER], "2027-12-31", **short)
+expect_changes([pension(JULY, DUE)], "2027-07-01", **short)
+expect_changes([], "2027-06-30", **short)
+
+# With no birth date. The checklist asks for it only while early shifts are possible.
+unsure = [pension("Thu 2027-07-01  MAY BEGIN", DUE, "Needs an answer: When was the worker born?")]
+later = f'\nQUESTIONS FOR LATER\n-   When was the worker born?\n    Answer "{BORN}" with a date, as "YYYY-MM-DD".\n'
+expect_changes(unsure, "2027-07-01", start="2027-06-28", answers={"national/weekly-hours": 15})
+expect_changes(unsure, "2027-07-01", later, start="2027-06-28", answers={"national/weekly-hours": 15, EARLY: False})
+
+# The worker turns 18.
+expect_changes([
+    youth("Sun 2027-08-15  ENDS", "You answered: When was the worker born? 2009-08-15"),
+    pension("Sun 2027-08-15  BEGINS", "Due Tue 2027-09-14, 30 days after it begins."),
+], "2027-08-31", answers={EARLY: True, BORN: "2009-08-15"})
+expect_changes([
+    pension("Sun 2026-03-01  BEGINS", "Due Tue 2026-03-31, 30 days after it begins.", "OVERDUE."),
+], "2026-12-31", start="2026-02-02", answers={EARLY: False, BORN: "2008-02-29"})
+
+# The pension is late, or done.
+expect_changes([pension(JULY, DUE, "OVERDUE."), SEPTEMBER], "2027-12-31", today="2027-08-02", **short)
+done = {"national/pension": "2027-07-20"}
+expect_changes([pension(JULY, "Done on Tue 2027-07-20."), SEPTEMBER], "2027-12-31", today="2027-08-02", done=done, **short)
+
+# A permit replaces the card during May.
+rule = {
+    "id": "millbrook/permit", "title": "Get a permit", "source": "Bylaw",
+    "in_force": {"from": "2027-05-01", "through": "2027-05-31"}, "when": {"answer": [EARLY, "yes"]},
+    "due": {"from": "start", "plus": {"business_days": 5}}, "replaces": ["northshire/food-card"],
+}
+NEEDS = "Needs an answer: Will any shift begin before 6 a.m.?"
+PERMIT_DUE, CARD_DUE = (f"Due {day}, 5 business days after it begins." for day in ["Sat 2027-05-08", "Tue 2027-06-08"])
+LAPSED = permit("Tue 2027-06-01  ENDS", "It's no longer in force.")
+expect_changes([
+    permit("Sat 2027-05-01  MAY BEGIN", PERMIT_DUE, "This date has passed.", NEEDS),
+    card("Sat 2027-05-01  MAY END", NEEDS),
+    LAPSED,
+    card("Tue 2027-06-01  BEGINS", CARD_DUE, "It may have begun sooner."),
+], "2027-06-30", rule=rule)
+expect_changes([
+    permit("Sat 2027-05-01  BEGINS", PERMIT_DUE, "OVERDUE."),
+    card("Sat 2027-05-01  ENDS", 'Replaced by "Get a permit" (millbrook/permit).'),
+    LAPSED,
+    card("Tue 2027-06-01  BEGINS", CARD_DUE),
+], "2027-06-30", rule=rule, answers={EARLY: True})
+expect_changes([], "2027-06-30", rule=rule, answers={EARLY: False})
+
+# A new rule counts from a step.
+rule = {
+    "id": "national/log", "title": "Keep a log", "source": "Act", "in_force": {"from": "2027-05-03"},
+    "due": {"from": {"step": "national/register"}, "plus": {"days": 7}},
+}
+for done, notes in [
+    ({}, [
+        'Due 7 days after "Register as an employer", or counting from the day it begins if that\'s later.',
+        'It has no date until "Register as an employer" (national/register) is surely finished.',
+    ]),
+    ({"national/register": "2027-02-12"}, ["Due Mon 2027-05-10, 7 days after it begins.", "OVERDUE."]),
+    ({"national/register": "2027-05-06"}, ['Due Thu 2027-05-13, 7 days after "Register as an employer".']),
+]:
+    expect_changes([log("Mon 2027-05-03  BEGINS", *notes)], "2027-06-30", today="2027-05-11", rule=rule, done=done)
+
+# A second version overlaps the first from November.
+rule = {"id": "northshire/pay-statement", "title": "Pay", "source": "Act", "in_force": {"from": "2027-11-01"}, "due": {"from": "start"}}
+expect_changes([SEPTEMBER], "2027-10-31", rule=rule)
+for through in ["2027-11-01", "2027-12-31"]:
+    result = run(through, rule=rule)
+    assert (result.returncode, result.stdout) == (4, "") and "2027-11-01" in result.stderr and rule["id"] in result.stderr, result
+
+# The ends of the range.
+for through in ["2027-02-28", "2027-02-30", "2032-08-22"]:
+    result = run(through)
+    assert (result.returncode, result.stdout) == (2, ""), result
+expect_changes([], "2027-03-01")
+expect_changes([SEPTEMBER], "2032-08-21")
