@@ -6,7 +6,7 @@ import ./duties { Status, status_of }
 import ./flaws { Flaw }
 import ./ids { Id }
 import ./job { Job }
-import ./law { Law }
+import ./law { Law, have_same_records }
 import ./records { Rule, Rulebook }
 
 // A duty that stands differently from the day before, when it stood as `was`. If no version is in
@@ -74,12 +74,20 @@ pub fn look_ahead(books: [Rulebook], job: Job, through: Date) -> List<Change> {
 
   var latest = Snapshot(job.facts.start, books, job), changes = List<Change>()
   for day in job.facts.start.through(through) {
+    if latest.lasts_until(day) { continue }
     next = Snapshot(day, books, job)
     changes += next.changes_since(latest)
     latest = next
   }
 
   changes
+}
+
+// On most days no record begins or ends and nobody has a birthday, so there's nothing to judge.
+fn Snapshot.lasts_until(self, day: Date) -> Bool {
+  since = @job.facts.start
+  have_same_records(since, day, @law.books)
+    and not @job.facts.answers.any((_, answer) => answer.ages_between(since, day))
 }
 
 fn Snapshot.changes_since(self, before: Snapshot) -> List<Change> {

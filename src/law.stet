@@ -106,6 +106,14 @@ pub fn Law.on(date: Date, books: [Rulebook]) -> Law {
   }
 }
 
+// Whether the same rules and definitions are in force on both days.
+pub fn have_same_records(first: Date, second: Date, books: [Rulebook]) -> Bool {
+  books.all(
+    book => book.rules.all(rule => rule.in_force.has(first) == rule.in_force.has(second))
+      and book.definitions.all(term => term.in_force.has(first) == term.in_force.has(second))
+  )
+}
+
 // The rules in force that say they replace this one, whether or not their conditions are met.
 pub fn Law.replacers_of(self, id: Id) -> [Rule] { @replacers.get(id) else return [] }
 

@@ -155,6 +155,11 @@ pub fn Criterion.is_met_by(self, answer: Answer, start: Date) -> Bool {
   }
 }
 
+// Whether this is a date whose age differs between the two days.
+pub fn Answer.ages_between(self, first: Date, second: Date) -> Bool {
+  self is :date(date) and date.months_until(first) / 12 != date.months_until(second) / 12
+}
+
 pub spec fn are_alike(first: Answer, second: Answer, criteria: [Criterion], start: Date) -> Bool {
   every criterion in criteria {
     meets(first, criterion, start) == meets(second, criterion, start)

@@ -1,6 +1,7 @@
 #!/usr/bin/env python3
 # Runs the built program, $PROGRAM, on far more rules than a workplace would have, and checks a long
-# chain of deadlines against Python's calendar. An argument sets the number of rules.
+# chain of deadlines against Python's calendar, and then 2,000 days of changes. An argument sets the
+# number of rules.
 import datetime
 import json
 import os
@@ -61,3 +62,22 @@ with services.serving({"Here": areas}, books) as environment:
 
 assert sorted(line for line in page.splitlines() if line.startswith("[")) == sorted(expected)
 assert page.count("Settles 5 of the 5 items") == QUESTION_COUNT
+
+# As many rules again, each in force for 500 days, so that there are changes on every day.
+book, expected = empty_rulebook("national"), []
+for number in range(RULE_COUNT):
+    name, first = f"national/rule-{number}", START + datetime.timedelta(1 + number % 2000)
+    last = first + datetime.timedelta(499)
+    due = {"from": "start", "plus": {"business_days": 5}}
+    book["rules"].append({"id": name, "title": name, "source": "Act", "in_force": {"from": str(first), "through": str(last)}, "due": due})
+    deadline = add_business_days(book["calendar"], first, 5)
+    expected.append((first, name, "BEGINS", f"Due {deadline:%a %F}, 5 business days after it begins."))
+    expected.append((last + datetime.timedelta(1), name, "ENDS", "It's no longer in force."))
+
+through = START + datetime.timedelta(2000)
+with services.serving({"Here": []}, [book]) as environment:
+    command = [os.environ["PROGRAM"], "-", "--today", str(START), "--through", str(through)]
+    page = subprocess.check_output(command, input=job, env=environment, text=True, timeout=120)
+
+entries = [f"{day:%a %F}  {turn}  {name}\n    {note}\n    Source: national, Act ({name})\n" for day, name, turn, note in sorted(expected) if day <= through]
+assert page.endswith(f"\nCHANGES AHEAD ({len(entries)})\n{''.join(entries)}")
