@@ -14,7 +14,7 @@ import ./questions { Answer, Criterion, meets }
 import ./records { Event, Rule }
 import ./schedule {
   Day, day_of, day_of_replacement, day_waits_for, deadline_of, finish_of, finish_waits_for,
-  first_finish, is_before, is_no_later, may_count_before, may_finish_before,
+  first_finish, is_before, is_no_later, later_deadline_of, may_count_before, may_finish_before,
 }
 
 // It's left off or done, or it applies and its date needs no more answers.
@@ -72,6 +72,17 @@ pub proof fn answers_overturn_nothing(rule: Rule, law: Law, job: Job, later: Job
   day_stays(rule.due.from, law, job, later, law.steps)
 }
 
+// Nor does one move the date of a duty that begins later.
+pub proof fn answers_move_no_later_date(rule: Rule, law: Law, job: Job, later: Job) {
+  require extends(later, job)
+
+  spec deadline = later_deadline_of(rule, law, job)
+  claim deadline is :pending or later_deadline_of(rule, law, later) == deadline
+
+  day_stays(rule.due.from, law, job, later, law.steps)
+  if rule.due.from is :step(id) { answers_lose_no_finish(id, law, job, later, law.steps) }
+}
+
 // An item asks for all that could settle it: no other answers do.
 pub proof fn other_answers_settle_nothing(rule: Rule, law: Law, job: Job, later: Job) {
   require extends(later, job), not is_settled(rule, law, job)
@@ -115,4 +126,14 @@ pub proof fn like_answers_settle_the_same(law: Law, first: Job, second: Job) {
     prove have_same_truths(law, first, second) by { same_truths(law, first, second) }
     same_pending(rule.due.from, law, first, second, law.steps)
   }
+}
+
+// This is why looking ahead can skip a day with the same records and ages as the one before.
+pub proof fn like_jobs_have_the_same_duties(law: Law, first: Job, second: Job) {
+  require look_the_same(first, second, law)
+  claim every rule in law.rules {
+    truth_of_duty(rule, law, first.facts) == truth_of_duty(rule, law, second.facts)
+  }
+
+  same_truths(law, first, second)
 }

@@ -1,13 +1,18 @@
 // How the duties change after the start date. Each day is judged as if the job began then.
+part proofs/changes
+
 import time { Date }
-import ./conditions { Knowledge, Truth }
-import ./deadlines { LaterDue, Timeline }
-import ./duties { Status, status_of }
+import ./answering { like_jobs_have_the_same_duties }
+import ./conditions { Knowledge, Truth, World, is_possible }
+import ./consistency { records_on }
+import ./deadlines { LaterDue, Timeline, is_about }
+import ./duties { Status, is_owed, is_right, is_status_of, status_of, truth_of_duty }
 import ./flaws { Flaw }
 import ./ids { Id }
 import ./job { Job }
-import ./law { Law, have_same_records }
+import ./law { Law, have_same_records, is_law_on }
 import ./records { Rule, Rulebook }
+import ./schedule { later_deadline_of }
 
 // A duty that stands differently from the day before, when it stood as `was`. If no version is in
 // force, `status` is none and `rule` is the last one that was. It has a `deadline` if it begins, or
@@ -55,28 +60,156 @@ pub fn Change.open_questions(self) -> Set<Id> {
 
 pub data FlawedDay { day: Date, flaw: Flaw }
 
-// The law of one day, and how each duty in force stands under it. `job` starts on that day.
-type Snapshot { law: Law, job: Job, known: Knowledge, statuses: Map<Id, Status> }
+// ## What the changes have to say
 
-fn Snapshot.new(day: Date, books: [Rulebook], job: Job) -> Snapshot {
-  proved require books.all_distinct(book => book.authority)
-
-  law = Law.on(day, books) catch flaw { fail FlawedDay { day, flaw } }
-  moved = job.starting(day)
-  known = Knowledge(moved.facts, law.definitions)
-  statuses = Map.of(law.rules, rule => (rule.id, status_of(rule, law, known)))
-  Snapshot { law, job: moved, known, statuses }
+// A duty that has no rule in force is ruled out.
+spec fn standing_under(id: Id, law: Law, job: Job) -> Truth {
+  rule = law.rules.first_where(each => each.id == id) else return :no
+  truth_of_duty(rule, law, job.facts)
 }
 
-// The changes after the start date, in order of day and then of id.
-pub fn look_ahead(books: [Rulebook], job: Job, through: Date) -> List<Change> {
-  proved require books.all_distinct(book => book.authority)
+// How a duty stands on a day, going by the checklist and the changes up to then.
+spec fn told(id: Id, day: Int, changes: [Change], law: Law, job: Job) -> Truth {
+  last = changes.last_where(change => change.rule.id == id and time.epoch_day(change.day) <= day)
+    else return standing_under(id, law, job)
+  standing(last.status)
+}
 
-  var latest = Snapshot(job.facts.start, books, job), changes = List<Change>()
-  for day in job.facts.start.through(through) {
-    if latest.lasts_until(day) { continue }
-    next = Snapshot(day, books, job)
-    changes += next.changes_since(latest)
+// What's told of every duty is what that day's own law and ages make it.
+spec fn tell_truth_on(day: Date, changes: [Change], law: Law, job: Job) -> Bool {
+  any then: Law {
+    then.books == law.books and is_law_on(then, day) and every id: Id {
+      told(id, time.epoch_day(day), changes, law, job)
+        == standing_under(id, then, job.starting(day))
+    }
+  }
+}
+
+// `law` and `job` are those of the change's day.
+spec fn Change.is_under(self, law: Law, job: Job) -> Bool {
+  has_deadline = @done is none and (standing(@status) == :yes or @was == :no)
+  @day == job.facts.start
+    and @done == job.done.get(@rule.id)
+    and standing(@status) == standing_under(@rule.id, law, job)
+    and standing(@status) != @was
+    and (if @status is some(status) {
+      law.rules.has(@rule) and is_status_of(status, @rule, law, job.facts)
+    })
+    and (@deadline is not none) == has_deadline
+    and if @deadline is some(deadline) { deadline.due.day() == later_deadline_of(@rule, law, job) }
+}
+
+// However the open questions are answered, a duty that begins is owed, and one that ends isn't.
+spec fn Change.is_safe_under(self, law: Law, job: Job) -> Bool {
+  every world: World {
+    if is_possible(world, job.facts, law.definitions) {
+      is_really_owed = any rule in law.rules { rule.id == @rule.id and is_owed(rule, law, world) }
+      (if @turn() == :begins { is_really_owed }) and if @turn() == :ends { not is_really_owed }
+    }
+  }
+}
+
+spec fn Change.is_right(self, books: [Rulebook], job: Job) -> Bool {
+  any then: Law {
+    then.books == books
+      and is_law_on(then, @day)
+      and @is_under(then, job.starting(@day))
+      and @is_safe_under(then, job.starting(@day))
+  }
+}
+
+// ## Finding them
+
+// The law of one day, and how each duty in force stands under it. `job` starts on that day.
+type Snapshot { law: Law, job: Job, known: Knowledge, statuses: Map<Id, Status> }
+  claim is_about(@known, @law, @job)
+  claim are_statuses_of(@statuses, @law.rules, @law, @job)
+
+spec fn are_statuses_of(statuses: Map<Id, Status>, rules: [Rule], law: Law, job: Job) -> Bool {
+  (every id: Id {
+    statuses.has(id) == any rule in rules { rule.id == id }
+  })
+    and every rule in rules {
+      statuses.get(rule.id) is some(status)
+        and is_status_of(status, rule, law, job.facts)
+        and every world: World {
+          if is_possible(world, job.facts, law.definitions) { is_right(status, rule, law, world) }
+        }
+    }
+}
+
+fn Snapshot.new(take law: Law, take job: Job) -> Snapshot {
+  claim identical(result.law, law) and identical(result.job, job)
+
+  known = Knowledge(job.facts, law.definitions)
+  var statuses = Map<Id, Status>()
+  for at, rule in law.rules {
+    invariant are_statuses_of(statuses, law.rules[..at], law, job)
+
+    statuses[rule.id] = status_of(rule, law, known)
+  }
+
+  Snapshot { law, job, known, statuses }
+}
+
+// The changes after the start date, in order of day and then of id. `law` is the start date's.
+pub fn look_ahead(law: Law, job: Job, through: Date) -> List<Change> {
+  proved require is_law_on(law, job.facts.start)
+  spec first = time.epoch_day(job.facts.start)
+  spec last = time.epoch_day(through)
+
+  // No change is missed.
+  claim if succeeds {
+    every day: Date {
+      if first < time.epoch_day(day) <= last { tell_truth_on(day, result, law, job) }
+    }
+  }
+
+  // None is invented.
+  claim if succeeds {
+    every change in result {
+      first < time.epoch_day(change.day) <= last
+        and change.is_right(law.books, job)
+        and change.was == told(change.rule.id, time.epoch_day(change.day) - 1, result, law, job)
+    }
+  }
+
+  // A day is blamed only for a flaw that it has, and that no earlier day has, circles aside.
+  claim if fails flawed {
+    records = records_on(flawed.day, law.books)
+    first < time.epoch_day(flawed.day) <= last
+      and (if flawed.flaw is :circular(circle) {
+        records.have_circle(circle)
+      } else {
+        not records.are_consistent()
+      })
+      and every day: Date {
+        if first < time.epoch_day(day) < time.epoch_day(flawed.day) {
+          records_on(day, law.books).are_consistent()
+        }
+      }
+  }
+
+  var latest = Snapshot(law, job), changes = List<Change>()
+  for number in job.facts.start.day_number() + 1..through.day_number() + 1 {
+    invariant latest.law.books == law.books and is_law_on(latest.law, latest.job.facts.start)
+    invariant identical(latest.job, job.starting(latest.job.facts.start))
+    invariant are_right_before(number, changes, law, job)
+    invariant every id: Id {
+      told(id, number - 1, changes, law, job) == standing_under(id, latest.law, latest.job)
+    }
+
+    day = Date.from_day_number(number)
+    if latest.lasts_until(day) {
+      proof add_a_day(day, changes, [], latest.law, law, job)
+      continue
+    }
+
+    then = Law.on(day, law.books) catch flaw { fail FlawedDay { day, flaw } }
+    next = Snapshot(then, job.starting(day))
+    found = next.changes_since(latest)
+    proof add_a_day(day, changes, found, next.law, law, job)
+    changes += found
     latest = next
   }
 
@@ -85,24 +218,72 @@ pub fn look_ahead(books: [Rulebook], job: Job, through: Date) -> List<Change> {
 
 // On most days no record begins or ends and nobody has a birthday, so there's nothing to judge.
 fn Snapshot.lasts_until(self, day: Date) -> Bool {
+  claim if result and is_law_on(@law, @job.facts.start) { is_law_on(@law, day) }
+  claim if result {
+    every id: Id {
+      standing_under(id, @law, @job.starting(day)) == standing_under(id, @law, @job)
+    }
+  } by {
+    like_jobs_have_the_same_duties(@law, @job, @job.starting(day))
+  }
+
   since = @job.facts.start
   have_same_records(since, day, @law.books)
     and not @job.facts.answers.any((_, answer) => answer.ages_between(since, day))
 }
 
 fn Snapshot.changes_since(self, before: Snapshot) -> List<Change> {
-  lapsed = before.law.rules.filter(rule => not @statuses.has(rule.id))
-  changed = (@law.rules + lapsed)
+  claim every change in result {
+    change.is_under(@law, @job)
+      and change.is_safe_under(@law, @job)
+      and change.was == standing_under(change.rule.id, before.law, before.job)
+  }
+
+  claim every id: Id {
+    standing_under(id, @law, @job) == standing_under(id, before.law, before.job)
+      or any change in result { change.rule.id == id }
+  }
+
+  rules = @law.rules + before.law.rules.filter(rule => not @statuses.has(rule.id))
+  changed = rules
     .filter(rule => @standing_of(rule.id) != before.standing_of(rule.id))
     .sorted_by(rule => "{rule.id}")
   timeline = Timeline(@law, @job, @known)
-  changed.map(rule => {
-    was = before.standing_of(rule.id)
-    done = @job.done.get(rule.id)
-    has_deadline = turn(was, @standing_of(rule.id)) is :begins | :may_begin and done is none
-    deadline: LaterDue? = if has_deadline { timeline.later_due(rule) } else { none }
-    Change { day: @job.facts.start, rule, was, status: @statuses.get(rule.id), done, deadline }
-  })
+  changes = changed.map(rule => @change(rule, before.standing_of(rule.id), timeline))
+  prove every at, rule in changed { changes[at].rule.id == rule.id }
+  prove every rule in changed {
+    any change in changes { change.rule.id == rule.id }
+  }
+
+  prove every rule in rules {
+    standing_under(rule.id, @law, @job) == standing_under(rule.id, before.law, before.job)
+      or changed.has(rule)
+  }
+
+  prove every rule in before.law.rules {
+    any other in rules { other.id == rule.id }
+  }
+
+  changes
 }
 
-fn Snapshot.standing_of(self, id: Id) -> Truth { standing(@statuses.get(id)) }
+fn Snapshot.change(self, rule: Rule, was: Truth, timeline: Timeline) -> Change {
+  proved require identical(timeline.law, @law)
+    and identical(timeline.job, @job)
+    and identical(timeline.steps, @law.steps)
+  proved require @law.rules.has(rule) or not @statuses.has(rule.id)
+  proved require was != standing_under(rule.id, @law, @job)
+  claim result.rule == rule and result.was == was
+  claim result.is_under(@law, @job) and result.is_safe_under(@law, @job)
+
+  done = @job.done.get(rule.id)
+  has_deadline = turn(was, @standing_of(rule.id)) is :begins | :may_begin and done is none
+  deadline: LaterDue? = if has_deadline { timeline.later_due(rule) } else { none }
+  Change { day: @job.facts.start, rule, was, status: @statuses.get(rule.id), done, deadline }
+}
+
+fn Snapshot.standing_of(self, id: Id) -> Truth {
+  claim result == standing_under(id, @law, @job)
+
+  standing(@statuses.get(id))
+}

@@ -6,13 +6,17 @@ import ./questions { Answer }
 
 const adult = Condition.answer(id("born"), :years_ago_at_least(18))
 
+fn changes_in(published: [Rulebook], job: Job, through: Date) -> List<Change> {
+  look_ahead(Law.on(job.facts.start, published), job, through)
+}
+
 // Each change as its day, its id, and how the duty stood before and after.
 fn turns(
   published: [Rulebook],
   job: Job = Job { facts: facts() },
   through: Date = day(30),
 ) -> List<Text> {
-  look_ahead(published, job, through)
+  changes_in(published, job, through)
     .map(change => "{change.day} {change.rule.id} {change.was.name} {standing(change.status).name}")
 }
 
@@ -47,7 +51,7 @@ test "a day's changes are in the order of their ids as they're written" {
     rules: [rule("town-hall/c", in_force: days(1, 99))],
   })
 
-  expect look_ahead(published, Job { facts: facts() }, day(1)).map(change => change.rule.id)
+  expect changes_in(published, Job { facts: facts() }, day(1)).map(change => change.rule.id)
     == [id("z"), id("town-hall/c"), id("town/b")]
 }
 
@@ -67,8 +71,8 @@ test "the first flawed day is named, though the flaw passes and changes no duty"
     books([rule("tax", :term(id("staff")))], [Definition { ..unused, in_force: days(0, 4) }]),
     books([rule("a", replaces: ["b"]), rule("b", replaces: ["a"], in_force: days(5, 6))]),
   )
-  expect look_ahead(published, job, day(4)).is_empty()
-  _ = look_ahead(published, job, day(each(5, 30))) catch flawed {
+  expect changes_in(published, job, day(4)).is_empty()
+  _ = changes_in(published, job, day(each(5, 30))) catch FlawedDay(flawed) {
     expect flawed.day == day(5)
     return
   }
@@ -141,7 +145,7 @@ fn listed_on(date: Date, published: [Rulebook], job: Job) -> Map<Id, Truth> {
 
 test "the checklist and the changes so far give each day's own checklist" (history: History) {
   (published, job) = (history.books(), history.job())
-  changes = look_ahead(published, job, day(horizon))
+  changes = changes_in(published, job, day(horizon))
   expect changes.map(change => (change.day, "{change.rule.id}")).is_sorted()
   expect changes.all(change => start < change.day <= day(horizon))
 
@@ -155,7 +159,7 @@ test "the checklist and the changes so far give each day's own checklist" (histo
 
     told.retain((_, truth) => truth != :no)
     expect told == listed_on(today, published, job)
-    expect look_ahead(published, job, today) == changes.filter(change => change.day <= today)
+    expect changes_in(published, job, today) == changes.filter(change => change.day <= today)
   }
 }
 
@@ -164,7 +168,7 @@ test "whatever the answers, what begins is owed and what ends isn't" (history: H
   var complete = job.with_answer(id("drives"), Answer.yes_no(each(true, false)))
   born = Answer.date(date(each("1990-01-01", "2009-03-05", "2020-01-01")))
   _ = complete.facts.answers.get_or_insert(id("born"), born)
-  for change in look_ahead(published, job, day(horizon)) {
+  for change in changes_in(published, job, day(horizon)) {
     told = standing(change.status)
     actual = listed_on(change.day, published, complete).get(change.rule.id) else :no
     expect told == :unknown or told == actual

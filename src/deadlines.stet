@@ -9,8 +9,8 @@ import ./law { Law, Step, is_step_among }
 import ./records { Event, Rule }
 import ./schedule {
   Day, counted_from, counting_waits_for, day_of, day_of_replacement, day_waits_for, deadline_of,
-  earlier_of, finish_of, finish_waits_for, first_finish, is_before, may_count_before,
-  may_finish_before, projected,
+  earlier_of, finish_of, finish_waits_for, first_finish, is_before, later_deadline_of,
+  may_count_before, may_finish_before, projected,
 }
 
 pub type Due =
@@ -63,7 +63,7 @@ spec fn is_finish_of(finish: Finish, id: Id, law: Law, job: Job, steps: [Step]) 
     }
 }
 
-spec fn is_about(known: Knowledge, law: Law, job: Job) -> Bool {
+pub spec fn is_about(known: Knowledge, law: Law, job: Job) -> Bool {
   identical(known.facts, job.facts) and identical(known.definitions, law.definitions)
 }
 
@@ -116,7 +116,8 @@ pub fn Timeline.due(self, rule: Rule) -> Due {
 // The rule's deadline, for a duty that begins on the day that this job starts. It counts from that
 // day if its event was earlier, and never supposes that a step will be done.
 pub fn Timeline.later_due(self, rule: Rule) -> LaterDue {
-  proved require @law.rules.has(rule)
+  proved require @law.rules.has(rule) and identical(@steps, @law.steps)
+  claim result.due.day() == later_deadline_of(rule, @law, @job)
 
   begins = @job.facts.start
   event = @event_day(rule.due.from)

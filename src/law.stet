@@ -22,6 +22,7 @@ pub type Law {
   replacers: Map<Id, List<Rule>>,
 }
   claim is_index_of(@replacers, @rules)
+  claim @rules.all_distinct(rule => rule.id)
   claim @books.all_distinct(book => book.authority)
     and every book in @books { owns_its_records(book) }
   claim every rule in @rules {
@@ -45,11 +46,22 @@ spec fn is_index_of(replacers: Map<Id, List<Rule>>, rules: [Rule]) -> Bool {
     }
 }
 
+// The law has the rules that are in force on this day, and only definitions that are. Leaving aside
+// circles, that day's records have no flaw.
+pub spec fn is_law_on(law: Law, date: Date) -> Bool {
+  records = records_on(date, law.books)
+  records.are_consistent()
+    and law.rules == records.rules
+    and every definition in law.definitions { records.definitions.has(definition) }
+}
+
 pub fn Law.on(date: Date, books: [Rulebook]) -> Law {
   proved require books.all_distinct(book => book.authority)
   spec records = records_on(date, books)
   spec are_sound = (every book in books { owns_its_records(book) }) and records.are_consistent()
-  claim if succeeds { are_sound and result.books == books }
+  claim if succeeds {
+    are_sound and result.books == books and is_law_on(result, date)
+  }
 
   // Sound records are refused only for a circle that's really there.
   claim if fails flaw {
@@ -108,6 +120,21 @@ pub fn Law.on(date: Date, books: [Rulebook]) -> Law {
 
 // Whether the same rules and definitions are in force on both days.
 pub fn have_same_records(first: Date, second: Date, books: [Rulebook]) -> Bool {
+  claim if result {
+    identical(records_on(first, books), records_on(second, books))
+  } by {
+    filter_same(
+      books.flat_map(book => book.rules),
+      rule => is_during(first, rule.in_force),
+      rule => is_during(second, rule.in_force),
+    )
+    filter_same(
+      books.flat_map(book => book.definitions),
+      term => is_during(first, term.in_force),
+      term => is_during(second, term.in_force),
+    )
+  }
+
   books.all(
     book => book.rules.all(rule => rule.in_force.has(first) == rule.in_force.has(second))
       and book.definitions.all(term => term.in_force.has(first) == term.in_force.has(second))

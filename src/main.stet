@@ -9,8 +9,8 @@ import time { Date }
 import zone
 import ./changes { look_ahead }
 import ./flaws { Flaw }
-import ./job { JobFile }
-import ./law { Law }
+import ./job { Job, JobFile }
+import ./law { Law, is_law_on }
 import ./report
 import ./services { Services }
 
@@ -56,8 +56,22 @@ fn local_date() -> Date {
   here.to_local(Clock.now()).date
 }
 
+// What follows the checklist, which is nothing without --through.
+fn changes_ahead(law: Law, job: Job, through: Date?, today: Date) -> Text {
+  proved require is_law_on(law, job.facts.start)
+  claim if through is none { succeeds and result == "" }
+  claim if succeeds and through is some(last) {
+    result == report.render_changes(look_ahead(law, job, last), law, job, today)
+  }
+
+  last = through else return ""
+  changes = look_ahead(law, job, last) catch e { fail flawed(e.flaw, e.day) }
+  report.render_changes(changes, law, job, today)
+}
+
 fn run(options: Options) {
-  // All that's printed is the page for the job that was read, under all the rules for its address.
+  // All that's printed is the page for the job that was read, under all the rules for its address,
+  // and then that job's changes if they were asked for.
   claim before io.write_stdout(printed) {
     any read_job returned file {
       any Services.rulebooks(_, address) returned books {
@@ -72,7 +86,12 @@ fn run(options: Options) {
                     shown_address == address
                       and identical(shown_law, law)
                       and identical(shown_job, job)
-                      and printed == page.bytes
+                      and any changes_ahead(first_law, same_job, through, _) returned ahead {
+                        identical(first_law, law)
+                          and identical(same_job, job)
+                          and through == options.through
+                          and printed == page.bytes + ahead.bytes
+                      }
                   }
               }
           }
@@ -84,6 +103,10 @@ fn run(options: Options) {
   claim before report.render(_, _, _, day) {
     (options.today == day or options.today is none and local_date returned day)
       and any JobFile.checked(_, _, checked_on) returned _ { checked_on == day }
+  }
+
+  claim before changes_ahead(_, _, _, day) {
+    options.today == day or options.today is none and local_date returned day
   }
 
   claim Services.rulebooks.calls.size <= 1
@@ -118,11 +141,7 @@ fn run(options: Options) {
 
   job = file.checked(law, today) catch mistake { fail failure(:bad_job, mistake.message()) }
 
-  var ahead = ""
-  if options.through is some(last) {
-    changes = look_ahead(books, job, last) catch e { fail flawed(e.flaw, e.day) }
-    ahead = report.render_changes(changes, law, job, today)
-  }
+  ahead = changes_ahead(law, job, options.through, today)
 
   io.write_stdout(report.render(file.address, law, job, today) + ahead) catch e {
     fail failure(:output_lost, "the checklist is incomplete: {e}")

@@ -157,6 +157,10 @@ pub fn Criterion.is_met_by(self, answer: Answer, start: Date) -> Bool {
 
 // Whether this is a date whose age differs between the two days.
 pub fn Answer.ages_between(self, first: Date, second: Date) -> Bool {
+  claim result or every criterion: Criterion {
+    meets(self, criterion, first) == meets(self, criterion, second)
+  }
+
   self is :date(date) and date.months_until(first) / 12 != date.months_until(second) / 12
 }
 

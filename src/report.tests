@@ -178,8 +178,8 @@ test "every rule is on the page once, with its source" (sketches: Sketches, pick
 // ## Changes ahead
 
 fn changes_of(rules: [Rule], job: Job = Job { facts: facts() }, today: Date = start) -> Text {
-  published = books(rules)
-  render_changes(look_ahead(published, job, day(30)), Law.on(start, published), job, today)
+  law = Law.on(start, books(rules))
+  render_changes(look_ahead(law, job, day(30)), law, job, today)
 }
 
 test "each kind of change is named, with that day's version or the last one" {

@@ -17,6 +17,24 @@ pub spec fn deadline_of(rule: Rule, law: Law, job: Job) -> Day {
   counted_from(day_of(rule.due.from, law, job, law.steps), rule, law)
 }
 
+// The deadline of a duty that begins on the day that this job starts, after the real start date.
+pub spec fn later_deadline_of(rule: Rule, law: Law, job: Job) -> Day {
+  counted_from(later_day_of(rule.due.from, law, job), rule, law)
+}
+
+// The event's day, or the day that the duty begins if that's later. A step has no day until it's
+// surely finished.
+pub spec fn later_day_of(event: Event, law: Law, job: Job) -> Day {
+  begins = job.facts.start
+  if event is :step(id) {
+    finish = finish_of(id, law, job, law.steps) else return :pending
+    if is_no_later(finish, begins) { return :on(begins, none) }
+  }
+
+  day = day_of(event, law, job, law.steps)
+  if day is :on(date, _) and is_before(date, begins) { :on(begins, none) } else { day }
+}
+
 // Adds the rule's days to its event's. Business days are those of the rulebook that has the rule.
 pub spec fn counted_from(event: Day, rule: Rule, law: Law) -> Day {
   :on(from, assuming) = event else return event
