@@ -26,7 +26,7 @@ pub data Change {
   deadline: LaterDue?,
 }
 
-table standing(status: Status?) -> Truth {
+pub table standing(status: Status?) -> Truth {
   some(:applies)                                    => :yes
   some(:awaits(_))                                  => :unknown
   some(:ruled_out(_)) or some(:replaced(_)) or none => :no
@@ -49,8 +49,16 @@ table turn(was: Truth, now: Truth) -> Turn {
 
 pub fn Change.turn(self) -> Turn { turn(@was, standing(@status)) }
 
+pub spec fn Change.needs(self, question: Id) -> Bool {
+  @done is none
+    and ((@status is some(:awaits(questions)) and questions.has(question))
+      or (@deadline is some(deadline) and deadline.due.waits_for(question)))
+}
+
 // The open questions that the duty's standing or its deadline waits for.
 pub fn Change.open_questions(self) -> Set<Id> {
+  claim every question: Id { result.has(question) == @needs(question) }
+
   var open = Set<Id>()
   if @done is not none { return open }
   if @status is some(:awaits(questions)) { open.add_all(questions) }
@@ -81,6 +89,16 @@ spec fn tell_truth_on(day: Date, changes: [Change], law: Law, job: Job) -> Bool 
     then.books == law.books and is_law_on(then, day) and every id: Id {
       told(id, time.epoch_day(day), changes, law, job)
         == standing_under(id, then, job.starting(day))
+    }
+  }
+}
+
+// A duty has at most one change on a day.
+spec fn are_by_day(changes: [Change]) -> Bool {
+  every at, later in changes {
+    every change in changes[..at] {
+      time.epoch_day(change.day) < time.epoch_day(later.day)
+        or change.day == later.day and change.rule.id != later.rule.id
     }
   }
 }
@@ -174,6 +192,8 @@ pub fn look_ahead(law: Law, job: Job, through: Date) -> List<Change> {
     }
   }
 
+  claim if succeeds { are_by_day(result) }
+
   // A day is blamed only for a flaw that it has, and that no earlier day has, circles aside.
   claim if fails flawed {
     records = records_on(flawed.day, law.books)
@@ -194,7 +214,7 @@ pub fn look_ahead(law: Law, job: Job, through: Date) -> List<Change> {
   for number in job.facts.start.day_number() + 1..through.day_number() + 1 {
     invariant latest.law.books == law.books and is_law_on(latest.law, latest.job.facts.start)
     invariant identical(latest.job, job.starting(latest.job.facts.start))
-    invariant are_right_before(number, changes, law, job)
+    invariant are_right_before(number, changes, law, job) and are_by_day(changes)
     invariant every id: Id {
       told(id, number - 1, changes, law, job) == standing_under(id, latest.law, latest.job)
     }
@@ -209,6 +229,7 @@ pub fn look_ahead(law: Law, job: Job, through: Date) -> List<Change> {
     next = Snapshot(then, job.starting(day))
     found = next.changes_since(latest)
     proof add_a_day(day, changes, found, next.law, law, job)
+    proof stay_by_day(day, changes, found)
     changes += found
     latest = next
   }
@@ -233,6 +254,7 @@ fn Snapshot.lasts_until(self, day: Date) -> Bool {
 }
 
 fn Snapshot.changes_since(self, before: Snapshot) -> List<Change> {
+  claim result.all_distinct(change => change.rule.id)
   claim every change in result {
     change.is_under(@law, @job)
       and change.is_safe_under(@law, @job)
@@ -245,9 +267,11 @@ fn Snapshot.changes_since(self, before: Snapshot) -> List<Change> {
   }
 
   rules = @law.rules + before.law.rules.filter(rule => not @statuses.has(rule.id))
+  prove rules.all_distinct(rule => rule.id)
   changed = rules
     .filter(rule => @standing_of(rule.id) != before.standing_of(rule.id))
     .sorted_by(rule => "{rule.id}")
+  prove changed.all_distinct(rule => rule.id)
   timeline = Timeline(@law, @job, @known)
   changes = changed.map(rule => @change(rule, before.standing_of(rule.id), timeline))
   prove every at, rule in changed { changes[at].rule.id == rule.id }

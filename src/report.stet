@@ -4,7 +4,7 @@ part report_ahead
 import printf
 import time { Date }
 import ./calendar { Weekday, weekday_on }
-import ./changes { Change }
+import ./changes { Change, standing }
 import ./checklist { Item, assemble, is_item_for }
 import ./deadlines { Due, LaterDue }
 import ./duties { truth_of_duty }
@@ -12,7 +12,7 @@ import ./ids { Id }
 import ./job { Job }
 import ./law { Law }
 import ./questions { Question }
-import ./ranking { OpenQuestion, rank_questions, waiting_items }
+import ./ranking { OpenQuestion, rank_questions, waiting_for, waiting_items }
 import ./records { Deadline, Offset, Rule }
 import ./schedule { deadline_of }
 

@@ -1,8 +1,36 @@
 // The changes after the start date, as the employer reads them.
 part of report
 
+// ## What the section has to say
+
+spec fn label_for(change: Change) -> Str {
+  match standing(change.status) {
+    :yes => "BEGINS"
+    :unknown => if change.was == :yes { "MAY END" } else { "MAY BEGIN" }
+    :no => "ENDS"
+  }
+}
+
+// A change has a deadline only while its duty isn't done.
+spec fn is_late(change: Change, today: Date) -> Bool {
+  change.status is some(:applies)
+    and change.deadline is some(deadline)
+    and deadline.due is :on(date, _)
+    and time.epoch_day(date) < time.epoch_day(today)
+}
+
+// ## Writing it
+
 // This follows the checklist. `law` is that of the start date.
 pub fn render_changes(changes: [Change], law: Law, job: Job, today: Date) -> Text {
+  claim any lines: List<Text> {
+    result == as_text(lines)
+      and lines
+        == ["", "CHANGES AHEAD ({changes.size})"]
+          + changes.flat_map(change => change_lines(change, law, job, today))
+          + later_section(questions_for_later(changes, law, job))
+  }
+
   title: List<Text> = ["", "CHANGES AHEAD ({changes.size})"]
   entries = changes.flat_map(change => change_lines(change, law, job, today))
   as_text(title + entries + later_section(questions_for_later(changes, law, job)))
@@ -10,7 +38,20 @@ pub fn render_changes(changes: [Change], law: Law, job: Job, today: Date) -> Tex
 
 // The questions that a change needs and the ranked list lacks, in published order.
 fn questions_for_later(changes: [Change], law: Law, job: Job) -> List<Question> {
-  needed = Set.of(changes.flat_map(change => change.open_questions().keys()))
+  claim every id, question in law.questions {
+    result.has(question)
+      == (waiting_for(id, law, job).size == 0 and any change in changes { change.needs(id) })
+  }
+
+  var needed = Set<Id>()
+  for at, change in changes {
+    invariant every id: Id {
+      needed.has(id) == any earlier in changes[..at] { earlier.needs(id) }
+    }
+
+    needed.add_all(change.open_questions())
+  }
+
   ranked = waiting_items(law, job)
   law.questions.values().filter(question => needed.has(question.id) and not ranked.has(question.id))
 }
@@ -24,6 +65,10 @@ fn later_section(questions: [Question]) -> List<Text> {
 }
 
 fn change_lines(change: Change, law: Law, job: Job, today: Date) -> List<Text> {
+  claim result.size >= 2 and is_source_of(result[result.size - 1], change.rule, law)
+  claim result[0].bytes == day_text(change.day) + "  {label_for(change)}  {change.rule.title}".bytes
+  claim result.has("    OVERDUE.") == is_late(change, today)
+
   page = Page { law, job, today, titles: titles_for(change, law) }
   headline = "{with_weekday(change.day)}  {change.turn().label}  {change.rule.title}"
   var notes = List<Text>()
@@ -44,6 +89,12 @@ fn titles_for(change: Change, law: Law) -> Map<Id, Text> {
 }
 
 fn Page.deadline_notes(self, deadline: LaterDue, change: Change) -> List<Text> {
+  proved require change.deadline == deadline
+  claim result.has("OVERDUE.") == is_late(change, @today)
+  claim if deadline.due is :on(date, _) {
+    result[0].bytes.starts_with("Due ".bytes + day_text(date))
+  }
+
   counting: Text = match deadline.from {
     :beginning => if distance(change.rule.due.plus) is some(words) {
       "{words} it begins"

@@ -82,3 +82,10 @@ proof fn add_a_day(day: Date, changes: [Change], more: [Change], then: Law, law:
     told_stays(change.rule.id, time.epoch_day(change.day) - 1, changes, more, law, job)
   }
 }
+
+proof fn stay_by_day(day: Date, changes: [Change], more: [Change]) {
+  require are_by_day(changes) and more.all_distinct(change => change.rule.id)
+  require every change in changes { time.epoch_day(change.day) < time.epoch_day(day) }
+  require every change in more { change.day == day }
+  claim are_by_day(changes + more)
+}
