@@ -171,6 +171,24 @@ fn model_unfinished_day(strands: [Strand], at: Int) -> Reckoning {
   Reckoning { day: days.filter_map(each => each.day).min() }
 }
 
+// The deadline if the duty begins on day 0, and not with the job.
+fn model_later_deadline(strands: [Strand], at: Int) -> Reckoning {
+  days = strands[at].days
+  step = strands[at].from else return Reckoning { day: days }
+  finishes = model_finishes(strands, step).map(each => (max(each.0, 0), each.1))
+  first = finishes.filter(each => each.1.is_empty()).map(each => each.0).min()
+    else return Reckoning { awaits: finishes.flat_map(each => each.1) }
+  if finishes.all(each => each.0 >= first) { return Reckoning { day: first + days } }
+  Reckoning { awaits: model_day(strands, step).awaits }
+}
+
+fn expect_due(due: Due, expected: Reckoning) {
+  found: Date? = if due is :on(date, _) { date } else { none }
+  awaits = if due is :awaits(questions) { questions } else { Set<Id>() }
+  expect found == expected.day.map(offset => day(offset))
+  expect awaits == Set.of(expected.awaits)
+}
+
 // A date is said to hang on an unfinished step exactly if putting off all such steps would move it.
 fn expect_true_warnings(law: Law, job: Job) {
   items = assemble(law, job)
@@ -201,13 +219,11 @@ fn expect_model_dates(strands: [Strand]) {
 
   law = Law.on(start, books(rules))
   items = assemble(law, job)
+  timeline = Timeline(law, job, Knowledge(job.facts, law.definitions))
   for item in items {
     at = rules.find(item.rule) else panic("each item is one of the rules")
-    due: Date? = if item.due is :on(date, _) { date } else { none }
-    awaits = if item.due is :awaits(questions) { questions } else { Set<Id>() }
-    expected = model_deadline(strands, at)
-    expect due == expected.day.map(offset => day(offset))
-    expect awaits == Set.of(expected.awaits)
+    expect_due(item.due, model_deadline(strands, at))
+    expect_due(timeline.later_due(item.rule).due, model_later_deadline(strands, at))
   }
 
   expect_true_warnings(law, job)
