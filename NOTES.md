@@ -14,6 +14,7 @@
    authority lists.
 4. I'm told that a duty applies only when no missing answer could change that.
 5. A deadline that depends on another step counts from that step, or from the one that replaces it.
+   For a duty that begins after the start date, it counts from that beginning if it's later.
 6. The first question that I'm asked is the one that could settle the most items.
 7. If some of the areas or rules can't be fetched or understood, I get an error and never a shorter
    checklist.

@@ -45,6 +45,26 @@ Add answers as you're asked for them, and steps as you finish them, and run it a
 It exits with 0 for a checklist, 1 for a mistake in the job, 2 for a wrong option or setting, 3 if a
 service fails or can't be understood, 4 if the rules are inconsistent, and 5 if output was lost.
 
+## Looking ahead
+The checklist is for the start date. With `--through DATE`, which may be up to 2,000 days after it,
+the same page is followed by each day on which a duty BEGINS, MAY BEGIN, MAY END or ENDS. Each day is
+judged with your same answers, by that day's rules, definitions, replacements and ages:
+
+    python3 demo/services.py tmp/main demo/bakery.json --today 2027-02-15 --through 2027-12-31
+
+    CHANGES AHEAD (1)
+    Wed 2027-09-01  BEGINS  Give the worker a pay range statement
+        Due Wed 2027-09-01, on the day it begins.
+        Source: Northshire County, Fair Pay Order 3 (northshire/pay-statement)
+
+Questions that only these entries need are listed last, under QUESTIONS FOR LATER. If the rules are
+inconsistent on any day through DATE, there's no page, and the message names the first such day.
+
+**These deadlines are our reading.** The records don't say how a deadline treats someone who's
+already hired. We count it from its event, or from the day of the change if that's later. A step
+counts from its first finish, judged by that day's rules, and until it's surely finished there's no
+date. A duty's end cancels no deadline.
+
 ## What's proved
 These hold for every run that prints a checklist. It isn't proved that a run can't panic, but one
 that does prints nothing.
@@ -86,6 +106,23 @@ that does prints nothing.
 - No run fetches more than 100 local rulebooks, even one that prints nothing. A retry isn't counted.
 - The answers used are just those in the job, and a null is no answer.
 
+**Changes ahead**
+- For every day through DATE, the checklist and the changes up to that day give exactly the duties
+  that apply, may apply and are ruled out, by the rules, definitions and ages of that day. Each change
+  is a real one, and they're in order of day, with no duty twice on a day.
+- However the open questions are answered, a duty that BEGINS is owed that day, and one that ENDS
+  isn't.
+- A change has a deadline exactly if it BEGINS or MAY BEGIN and isn't done. Its date follows the
+  reading above, and answering an open question never moves it.
+- Each change has one entry, with its day, its kind, and the title and source of that day's version
+  if one is in force. It has the line OVERDUE exactly if it BEGINS, isn't done and was due before today.
+- The questions for later are exactly those that a change needs and the ranked list lacks. Which
+  ones a change's deadline needs is only tested.
+- The checklist is printed first, and is the same whatever DATE is. That looking further never alters
+  an earlier entry is only tested.
+- Apart from circles, there's a page only if no day through DATE has a flaw. A day after the start is
+  refused only for a flaw that it has, and no earlier day has one, again apart from circles.
+
 **Flawed records**
 - Apart from circles, records are refused exactly if they have a flaw: an id that's repeated or isn't
   the publisher's, or a condition or a deadline that refers to something that's missing or to a
@@ -106,6 +143,9 @@ that does prints nothing.
 - That an address with up to 100 local areas is accepted.
 - The requests that are sent, and that no other area's rules are fetched. Retries, failures of the
   services, exit codes, and reading the date from the clock in the local time zone.
+- The range of `--through`, the order of one day's changes and of the questions for later, which
+  version a lapsed rule is shown by, and that the message names the flawed day. An entry's notes other
+  than OVERDUE, such as what its deadline counts from.
 - The page's other words: its first lines, the names of sections and weekdays, why a duty is left
   off, how a deadline is described, the warnings, which answers an entry says it needs, and the
   sentences that give a question's counts and say how to answer it.
@@ -115,3 +155,7 @@ conditions, its time grows with the square of the number of rules: about 2 secon
 and 50 for 10,000. It grows with the cube if definitions build on each other and each adds an open
 question: about 1 second for a chain of 250, and 8 for 500. So it does for such a chain of
 replacements whose last is done.
+
+Looking ahead judges every rule again on each day when a record begins or ends, or a date that you
+gave has an anniversary. On the demo that takes no noticeable time. If there's such a change on every
+one of 2,000 days, it takes about 9 seconds for 2,000 rules, and 55 for 10,000.
