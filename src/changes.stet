@@ -212,6 +212,7 @@ pub fn look_ahead(law: Law, job: Job, through: Date) -> List<Change> {
 
   var latest = Snapshot(law, job), changes = List<Change>()
   for number in job.facts.start.day_number() + 1..through.day_number() + 1 {
+    // The latest snapshot may be many days old, but it gives the standings of the day before.
     invariant latest.law.books == law.books and is_law_on(latest.law, latest.job.facts.start)
     invariant identical(latest.job, job.starting(latest.job.facts.start))
     invariant are_right_before(number, changes, law, job) and are_by_day(changes)

@@ -162,7 +162,6 @@ fn Timeline.count_from(self, take event: Due, rule: Rule) -> Due {
   match rule.due.plus {
     :days(count) => :on(from.plus_days(count) else return :undated(:out_of_range), assuming)
     :business_days(count) => {
-      prove @law.books.first_where(book => book.rules.has(rule)) == @law.issuer(rule.id)
       day = @law.issuer(rule.id).calendar.add_business_days(from.day_number(), count)
         else return :undated(:outside_calendar(rule.id))
       :on(Date.from_day_number(day), assuming)

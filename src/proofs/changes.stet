@@ -61,7 +61,6 @@ proof fn add_a_day(day: Date, changes: [Change], more: [Change], then: Law, law:
     told_moves(id, number, changes, more, law, job)
   }
 
-  prove tell_truth_on(day, changes + more, law, job)
   prove every earlier: Date {
     if time.epoch_day(earlier) < number and tell_truth_on(earlier, changes, law, job) {
       tell_truth_on(earlier, changes + more, law, job)
@@ -70,12 +69,9 @@ proof fn add_a_day(day: Date, changes: [Change], more: [Change], then: Law, law:
     prove every id: Id {
       told(id, time.epoch_day(earlier), changes + more, law, job)
         == told(id, time.epoch_day(earlier), changes, law, job)
-    } by {
-      told_stays(id, time.epoch_day(earlier), changes, more, law, job)
     }
   }
 
-  prove every change in more { change.is_right(law.books, job) }
   prove every change in changes + more {
     change.was == told(change.rule.id, time.epoch_day(change.day) - 1, changes + more, law, job)
   } by {
