@@ -112,6 +112,8 @@ spec fn Change.is_under(self, law: Law, job: Job) -> Bool {
     and standing(@status) != @was
     and (if @status is some(status) {
       law.rules.has(@rule) and is_status_of(status, @rule, law, job.facts)
+    } else {
+      every rule in law.rules { rule.id != @rule.id }
     })
     and (@deadline is not none) == has_deadline
     and if @deadline is some(deadline) { deadline.due.day() == later_deadline_of(@rule, law, job) }

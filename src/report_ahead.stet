@@ -57,6 +57,9 @@ fn questions_for_later(changes: [Change], law: Law, job: Job) -> List<Question> 
 }
 
 fn later_section(questions: [Question]) -> List<Text> {
+  claim result.size == if questions.size == 0 { 0 } else { 2 + 2 * questions.size }
+  claim every at, question in questions { result[2 + 2 * at].ends_with(question.text) }
+
   if questions.is_empty() { return [] }
   var lines: List<Text> = ["", "QUESTIONS FOR LATER"]
   for question in questions { lines += ["-   {question.text}", how_to_answer(question)] }
@@ -68,6 +71,9 @@ fn change_lines(change: Change, law: Law, job: Job, today: Date) -> List<Text> {
   claim result.size >= 2 and is_source_of(result[result.size - 1], change.rule, law)
   claim result[0].bytes == day_text(change.day) + "  {label_for(change)}  {change.rule.title}".bytes
   claim result.has("    OVERDUE.") == is_late(change, today)
+  claim if change.deadline is some(deadline) and deadline.due is :on(date, _) {
+    result[1].bytes.starts_with("    Due ".bytes + day_text(date))
+  }
 
   page = Page { law, job, today, titles: titles_for(change, law) }
   headline = "{with_weekday(change.day)}  {change.turn().label}  {change.rule.title}"
