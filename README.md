@@ -47,8 +47,8 @@ service fails or can't be understood, 4 if the rules are inconsistent, and 5 if 
 
 ## Looking ahead
 The checklist is for the start date. With `--through DATE`, which may be up to 2,000 days after it,
-the same page is followed by each day on which a duty BEGINS, MAY BEGIN, MAY END or ENDS. Each day is
-judged with your same answers, by that day's rules, definitions, replacements and ages:
+the same page is followed by each day on which a duty BEGINS, MAY BEGIN, MAY END or ENDS. Each day
+is judged with your same answers, by that day's rules, definitions, replacements and ages:
 
     python3 demo/services.py tmp/main demo/bakery.json --today 2027-02-15 --through 2027-12-31
 
@@ -108,20 +108,21 @@ that does prints nothing.
 
 **Changes ahead**
 - For every day through DATE, the checklist and the changes up to that day give exactly the duties
-  that apply, may apply and are ruled out, by the rules, definitions and ages of that day. Each change
-  is a real one, and they're in order of day, with no duty twice on a day.
+  that apply, may apply and are ruled out, by the rules, definitions and ages of that day. Each
+  change is a real one, and they're in order of day, with no duty twice on a day.
 - However the open questions are answered, a duty that BEGINS is owed that day, and one that ENDS
   isn't.
 - A change has a deadline exactly if it BEGINS or MAY BEGIN and isn't done. Its date follows the
   reading above, and answering an open question never moves it.
 - Each change has one entry, with its day, its kind, and the title and source of that day's version
-  if one is in force. It has the line OVERDUE exactly if it BEGINS, isn't done and was due before today.
+  if one is in force. It has the line OVERDUE exactly if it BEGINS, isn't done and was due before
+  today.
 - The questions for later are exactly those that a change needs and the ranked list lacks. Which
   ones a change's deadline needs is only tested.
-- The checklist is printed first, and is the same whatever DATE is. That looking further never alters
-  an earlier entry is only tested.
-- Apart from circles, there's a page only if no day through DATE has a flaw. A day after the start is
-  refused only for a flaw that it has, and no earlier day has one, again apart from circles.
+- The checklist is printed first, and is the same whatever DATE is. That looking further never
+  alters an earlier entry is only tested.
+- Apart from circles, there's a page only if no day through DATE has a flaw. A day after the start
+  is refused only for a flaw that it has, and no earlier day has one, again apart from circles.
 
 **Flawed records**
 - Apart from circles, records are refused exactly if they have a flaw: an id that's repeated or isn't
@@ -144,8 +145,8 @@ that does prints nothing.
 - The requests that are sent, and that no other area's rules are fetched. Retries, failures of the
   services, exit codes, and reading the date from the clock in the local time zone.
 - The range of `--through`, the order of one day's changes and of the questions for later, which
-  version a lapsed rule is shown by, and that the message names the flawed day. An entry's notes other
-  than OVERDUE, such as what its deadline counts from.
+  version a lapsed rule is shown by, and that the message names the flawed day. An entry's notes
+  other than OVERDUE, such as what its deadline counts from.
 - The page's other words: its first lines, the names of sections and weekdays, why a duty is left
   off, how a deadline is described, the warnings, which answers an entry says it needs, and the
   sentences that give a question's counts and say how to answer it.
@@ -158,4 +159,4 @@ replacements whose last is done.
 
 Looking ahead judges every rule again on each day when a record begins or ends, or a date that you
 gave has an anniversary. On the demo that takes no noticeable time. If there's such a change on every
-one of 2,000 days, it takes about 9 seconds for 2,000 rules, and 55 for 10,000.
+one of 2,000 days, it takes about 8 seconds for 2,000 rules, and 50 for 10,000.
