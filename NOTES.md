@@ -1,10 +1,10 @@
 # Notes
 
 ## Open questions
-- Looking ahead, a step may be surely finished by the day of a change, while open questions decide
-  whether it was finished sooner still. On the checklist such a deadline awaits them. Should the
-  change's? For now it doesn't: it counts from the change whatever the answers are, so it has its
-  date, and can be OVERDUE.
+- Should an urgent question come first even when another could settle more items? Urgent questions
+  were to go ahead of all others, but rule 6 gives first place to the one that could settle the
+  most, and the ticket didn't name that rule. For now rule 6 holds: that one question stays first,
+  even if it's less urgent or isn't urgent at all, and the urgent ones come straight after it.
 
 ## Rules that must always hold
 1. A duty is left off my checklist only when known facts rule it out. Something that I haven't
@@ -27,6 +27,9 @@
 11. However I answer the open questions, a duty that BEGINS is owed that day, and one that ENDS
     isn't.
 12. Looking further ahead never alters the checklist, or a change that I was already shown.
+13. A question is marked urgent exactly if an entry on the checklist needs its answer and is dated no
+    later than 7 days after today.
+14. Urgency never changes which questions I'm asked, each once, or their counts, or a duty's entry.
 
 ## Other rules
 - A rule that only might be replaced stays on the checklist, awaiting an answer.
@@ -54,6 +57,13 @@
 - An item is settled once it's left off or done, or it applies and its date needs no more answers.
 - Questions are ranked by the most items that one answer could settle. Ties go by how many they
   surely settle, then by how many wait for them, and then in the order that they were published.
+- Urgency goes by plain days, and by the date that an entry shows, even one that has passed or may
+  move. An entry with no date makes nothing urgent, and neither does one under CHANGES AHEAD.
+- An urgent question has one more line, straight after its text. It names the earliest entry that
+  makes it urgent, or in a tie the first on the page, in the same words if the date has passed.
+- Urgent questions are listed ahead of the others, soonest first. Those with the same date, and
+  those that aren't urgent, keep their ranked order. Then, for rule 6, the first in that order of
+  those that could settle the most items goes to the top. They're numbered as they're listed.
 - A null answer is no answer. An answer or a finished step that the fetched records don't know is
   refused, and so is a step that's done after today.
 - A refused entry of `answers` or `done` is named as it was written, with what's wrong. If the file
@@ -77,6 +87,8 @@
 - Changes are in order of day, and then of id, as its text is written.
 - An entry has the title and source of that day's version, or of the last one if none is in force.
   So it is with the title of a step or a replacement that it names.
+- If a step is surely finished by the day of a change, the change's deadline has its date, even
+  while open questions decide whether the step was finished sooner still.
 - An entry is OVERDUE exactly if it BEGINS, isn't done, and is due before today. A past date on a
   MAY BEGIN is noted. An end cancels no deadline, here or on the checklist.
 - If the duty is done, any of its entries says when, has no deadline and needs no answer.
