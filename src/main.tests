@@ -108,6 +108,7 @@ const checklist = """
 
   QUESTIONS, MOST USEFUL FIRST
   1.  drives?
+      Urgent: "Do licence" may be due Mon 2027-03-01.
       Settles 1 of the 1 item waiting for it.
       Answer "national/drives" with true or false.
 

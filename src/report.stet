@@ -12,9 +12,10 @@ import ./ids { Id }
 import ./job { Job }
 import ./law { Law }
 import ./questions { Question }
-import ./ranking { OpenQuestion, rank_questions, waiting_for, waiting_items }
+import ./ranking { waiting_for, waiting_items }
 import ./records { Deadline, Offset, Rule }
 import ./schedule { deadline_of }
+import ./urgency { ListedQuestion, list_questions }
 
 table Section | heading: Str                    | mark: Str {
   to_do       | "TO DO"                         | "[ ]"
@@ -128,14 +129,14 @@ pub fn render(address: Str, law: Law, job: Job, today: Date) -> Text {
       and lines
         == heading(address, law, job, today)
           + Section.all.flat_map(section => section_of(listed, section))
-          + question_section(rank_questions(law, job))
+          + question_section(list_questions(law, job, today))
   }
 
   entries = by_date(entries_for(law, job, today))
   as_text(
     heading(address, law, job, today)
       + Section.all.flat_map(section => section_lines(entries, section))
-      + question_section(rank_questions(law, job))
+      + question_section(list_questions(law, job, today))
   )
 }
 
@@ -180,16 +181,16 @@ fn section_lines(entries: [Entry], section: Section) -> List<Text> {
   title + listed.flat_map(entry => entry.lines)
 }
 
-fn question_section(ranked: [OpenQuestion]) -> List<Text> {
-  claim result.size == 2 + 3 * ranked.size
-    and (result[1] == "No questions are open.") == (ranked.size == 0)
-  claim every at, open in ranked { result[2 + 3 * at].ends_with(open.question.text) }
+fn question_section(questions: [ListedQuestion]) -> List<Text> {
+  claim result.size >= 2 and (result[1] == "No questions are open.") == (questions.size == 0)
+  claim result[2..]
+    == range_list(0, questions.size).flat_map(at => question_lines(at + 1, questions[at]))
 
   var lines: List<Text> = [
     "",
-    if ranked.is_empty() { "No questions are open." } else { "QUESTIONS, MOST USEFUL FIRST" },
+    if questions.is_empty() { "No questions are open." } else { "QUESTIONS, MOST USEFUL FIRST" },
   ]
-  for at, open in ranked { lines += question_lines(at + 1, open) }
+  for at, listed in questions { lines += question_lines(at + 1, listed) }
 
   lines
 }
@@ -305,9 +306,11 @@ fn Page.caveat(self, due: Due) -> Text? {
 
 fn Page.title(self, rule: Id) -> Text { "\"{@titles[rule]}\"" }
 
-fn question_lines(number: Int, open: OpenQuestion) -> List<Text> {
-  claim result.size == 3 and result[0].ends_with(open.question.text)
+fn question_lines(number: Int, listed: ListedQuestion) -> List<Text> {
+  claim result.size == if listed.urgency is none { 3 } else { 4 }
+  claim result[0].ends_with(listed.open.question.text)
 
+  open = listed.open
   waiting = "{open.waiting.with_noun("item")} waiting for it"
   effect = if open.most == 0 {
     "Needs other answers too, to settle the {waiting}."
@@ -317,8 +320,12 @@ fn question_lines(number: Int, open: OpenQuestion) -> List<Text> {
     "Settles {open.fewest} to {open.most} of the {waiting}, depending on the answer."
   }
 
-  question = open.question
-  ["{"{number}.".pad_end(3)} {question.text}", "    {effect}", how_to_answer(question)]
+  var lines: List<Text> = ["{"{number}.".pad_end(3)} {open.question.text}"]
+  if listed.urgency is some(entry) {
+    lines.push("    Urgent: \"{entry.title}\" may be due {with_weekday(entry.date)}.")
+  }
+
+  lines + ["    {effect}", how_to_answer(open.question)]
 }
 
 fn how_to_answer(question: Question) -> Text {

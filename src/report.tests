@@ -152,9 +152,11 @@ test "an item lists each answer that it needs, and each question says what it se
   expect page.ends_with("""
     QUESTIONS, MOST USEFUL FIRST
     1.  trade?
+        Urgent: "Do b" may be due Mon 2027-03-01.
         Settles 1 to 2 of the 2 items waiting for it, depending on the answer.
         Answer "national/trade" with one of "bakery", "cafe", "office".
     2.  hours?
+        Urgent: "Do c" may be due Mon 2027-03-01.
         Settles 1 of the 1 item waiting for it.
         Answer "national/hours" with a number from 0 to 168, to 2 decimals.
     3.  payday?
@@ -167,6 +169,11 @@ test "an item lists each answer that it needs, and each question says what it se
 test "a service's text can't forge a line" {
   page = page_of([Rule { ..rule("tax"), title: "Tax\n[x] Forged\u{1b}[2J" }])
   expect headlines(page) == "[ ] Mon 2027-03-01  Tax\u{fffd}[x] Forged\u{fffd}[2J"
+}
+
+test "nor can the title in an urgent line" {
+  expect page_of([Rule { ..rule("tax", asks("drives")), title: "Tax\n2.  Forged" }])
+    .contains("    Urgent: \"Tax\u{fffd}2.  Forged\" may be due Mon 2027-03-01.\n")
 }
 
 test "every rule is on the page once, with its source" (sketches: Sketches, picks: [u8?; 6]) {
