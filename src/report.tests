@@ -2,6 +2,7 @@ import ./changes { look_ahead }
 import ./conditions { Condition }
 import ./helpers { asks, books, date, day, days, expired, facts, id, rule, start }
 import ./questions { Answer }
+import ./ranking { rank_questions }
 import ./records { Event }
 import ./samples { Sketches, job_of, law_of }
 
@@ -180,6 +181,66 @@ test "every rule is on the page once, with its source" (sketches: Sketches, pick
   law = law_of(sketches)
   page = render("1 Mill Lane", law, job_of(picks), start)
   for each in law.rules { expect page.count("Act 1 ({each.id})\n") == 1 }
+}
+
+// ## Urgent questions
+
+// Reads the page for the earliest dated entry that needs this answer, and returns its date and the
+// line that would name it.
+fn earliest_need(page: Str, question: Str) -> (Date, Text)? {
+  var headline = "", earliest: (Date, Text)? = none
+  for line in page.lines() {
+    if line.starts_with("[") { headline = line }
+    if line != "    Needs an answer: {question}" { continue }
+    due = Date.parse(headline[8..18]) else continue
+    if earliest is some((sooner, _)) and sooner <= due { continue }
+    earliest = (due, "    Urgent: \"{headline[20..]}\" may be due {headline[4..18]}.\n")
+  }
+
+  earliest
+}
+
+test "the urgent questions and their order follow from the page's entries" (
+  sketches: Sketches,
+  picks: [u8?; 6],
+  delays: [u8; 5],
+) {
+  sketched = law_of(sketches)
+  var rules = copy sketched.rules
+  for at in 0..rules.size { rules[at].due.plus = :days(delays[at] % 4) }
+  law = Law.on(start, books(rules, sketched.definitions))
+  job = job_of(picks)
+
+  // Nothing is urgent this early, so each question is one numbered line and two more.
+  ranked = rank_questions(law, job)
+  calm = render("1 Mill Lane", law, job, day(-8)).lines().map(line => "{line}\n")
+  calm_questions = calm.last_items(3 * ranked.size)
+
+  for offset in -8..=-3 {
+    page = render("1 Mill Lane", law, job, day(offset))
+    needs = ranked.map(open => earliest_need(page, open.question.text))
+    var urgent = List<Int>()
+    for due in 0..=offset + 7 {
+      for at, need in needs {
+        if need?.0 == day(due) { urgent.push(at) }
+      }
+    }
+
+    var order = copy urgent
+    for at in 0..ranked.size { order.push_unique(at) }
+    if order.find_where(at => ranked.all(other => other.most <= ranked[at].most)) is some(best) {
+      order = [order[best]] + order[..best] + order[best + 1..]
+    }
+
+    var expected: Text = if ranked.is_empty() { "are open.\n" } else { "MOST USEFUL FIRST\n" }
+    for place, at in order {
+      expected += "{place + 1}.  {ranked[at].question.text}\n"
+      if urgent.has(at) and needs[at] is some((_, line)) { expected += line }
+      expected += calm_questions[3 * at + 1] + calm_questions[3 * at + 2]
+    }
+
+    expect page.ends_with(expected)
+  }
 }
 
 // ## Changes ahead

@@ -60,3 +60,40 @@ test "nor does one that's done, left off or settled without the answer" {
   job = Job { facts: facts(), done: Map.of_pairs([(id("finished"), start)]) }
   expect listing_of(rules, job: job) == "hours"
 }
+
+const adult = Condition.answer(id("born"), :years_ago_at_least(18))
+const baker = Condition.answer(id("trade"), :one_of(["bakery"]))
+
+test "urgent questions move up, soonest first, and ties keep their ranked order" {
+  rules = [
+    rule("a", adult, plus: :days(5)),
+    rule("b", baker, plus: :days(5)),
+    rule("c", long_hours, plus: :days(6)),
+    rule("d", asks("drives"), plus: :days(7)),
+  ]
+  expect listing_of(rules, day(-3)) == "drives, hours, trade, born"
+  expect listing_of(rules, day(-2)) == "trade (Do b, 5), born (Do a, 5), drives, hours"
+  expect listing_of(rules) == "trade (Do b, 5), born (Do a, 5), hours (Do c, 6), drives (Do d, 7)"
+}
+
+test "the question that could settle the most stays first, however urgent the others are" {
+  rules = [
+    rule("a", adult, plus: :days(9)),
+    rule("b", adult, plus: :days(9)),
+    rule("c", asks("drives"), plus: :days(30)),
+    rule("d", long_hours, plus: :days(1)),
+    rule("e", baker),
+  ]
+  expect listing_of(rules) == "born, trade (Do e, 0), hours (Do d, 1), drives"
+  expect listing_of(rules, day(2)) == "born (Do a, 9), trade (Do e, 0), hours (Do d, 1), drives"
+}
+
+test "of those that could settle the most, the most urgent is first" {
+  expect listing_of([
+    rule("a", asks("drives"), plus: :days(30)),
+    rule("b", asks("drives"), plus: :days(30)),
+    rule("c", adult, plus: :days(2)),
+    rule("d", adult, :answer(id("payday"))),
+    rule("e", baker),
+  ]) == "born (Do c, 2), trade (Do e, 0), drives, payday"
+}
