@@ -309,6 +309,14 @@ fn Page.title(self, rule: Id) -> Text { "\"{@titles[rule]}\"" }
 fn question_lines(number: Int, listed: ListedQuestion) -> List<Text> {
   claim result.size == if listed.urgency is none { 3 } else { 4 }
   claim result[0].ends_with(listed.open.question.text)
+  claim if listed.urgency is some(entry) {
+    result[1].bytes
+      == "    Urgent: \"{entry.title}\" may be due ".bytes + day_text(entry.date) + ['.']
+  }
+
+  claim if listed.urgency is none {
+    every line in result[1..] { not line.starts_with("    Urgent") }
+  }
 
   open = listed.open
   waiting = "{open.waiting.with_noun("item")} waiting for it"
