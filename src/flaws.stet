@@ -115,11 +115,7 @@ pub fn Scope.check_condition(self, record: Id, condition: Condition) -> List<Id>
 
   var used = List<Id>()
   match condition {
-    :all(parts) | :any(parts) => for at, part in parts {
-      invariant every earlier in parts[..at] { @covers(earlier) }
-
-      used += @check_condition(record, part)
-    }
+    :all(parts) | :any(parts) => for part in parts { used += @check_condition(record, part) }
     :negation(inner) => used += @check_condition(record, inner)
     :term(id) => {
       if not @terms.has(id) { fail Flaw.missing(record, id) }
