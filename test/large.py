@@ -1,12 +1,13 @@
 #!/usr/bin/env python3
 # Runs the built program, $PROGRAM, on far more rules than a workplace would have, and checks a long
-# chain of deadlines against Python's calendar, and then 2,000 days of changes. An argument sets the
-# number of rules.
+# chain of deadlines against Python's calendar, the urgent questions, and then 2,000 days of changes.
+# An argument sets the number of rules.
 import datetime
 import json
 import os
 import pathlib
 import random
+import re
 import subprocess
 import sys
 
@@ -59,9 +60,18 @@ for number in range(RULE_COUNT // 2):
 with services.serving({"Here": areas}, books) as environment:
     job = json.dumps({"address": "Here", "start_date": str(START)})
     page = subprocess.check_output([os.environ["PROGRAM"], "-"], input=job, env=environment, text=True, timeout=120)
+    last_page = subprocess.check_output([os.environ["PROGRAM"], "-", "--today", "9999-12-31"], input=job, env=environment, text=True, timeout=120)
 
 assert sorted(line for line in page.splitlines() if line.startswith("[")) == sorted(expected)
 assert page.count("Settles 5 of the 5 items") == QUESTION_COUNT
+
+# On the last day there is, every question is urgent for the first entry that needs it. They tie in
+# their counts, so they're in order of date, and then as published.
+urgent = {}
+for weekday, date, title, number in re.findall(r"\[\?\] (\w+) (\S+)  (.*)\n(?:    .*\n)*?    Needs an answer: Q(\d+)", last_page):
+    urgent.setdefault(number, (date, int(number), f'Q{number}?\n    Urgent: "{title}" may be due {weekday} {date}.'))
+assert len(urgent) == QUESTION_COUNT
+assert re.findall(r"Q\d+\?\n    Urgent: .*", last_page) == [lines for _, _, lines in sorted(urgent.values())]
 
 # As many rules again, each in force for 500 days, so that there are changes on every day.
 book, expected = empty_rulebook("national"), []
