@@ -2,7 +2,8 @@
 
 Lists an employer's duties for a new job. It finds the areas that cover the workplace, fetches the
 national and local rules, and works out which apply on the start date, which await an answer and
-when each is due. Then it ranks the open questions by how many items they could settle.
+when each is due. Then it ranks the open questions by how many items they could settle, and says
+which of them can't wait.
 
 ## Running it
 The demo starts stand-ins for the two services, with invented rules:
@@ -44,6 +45,18 @@ Add answers as you're asked for them, and steps as you finish them, and run it a
 
 It exits with 0 for a checklist, 1 for a mistake in the job, 2 for a wrong option or setting, 3 if a
 service fails or can't be understood, 4 if the rules are inconsistent, and 5 if output was lost.
+
+## Urgent questions
+A question is urgent if an entry on the checklist needs its answer, and shows a date that has passed
+or is at most 7 days after today. It names the earliest such entry. With `--today 2027-02-17`:
+
+    2.  Will any shift begin before 6 a.m.?
+        Urgent: "Get a permit for a minor's early shifts" may be due Wed 2027-02-24.
+        Settles 0 to 1 of the 1 item waiting for it, depending on the answer.
+        Answer "millbrook/early-shifts" with true or false.
+
+Urgent questions move ahead of the others, soonest first. But the first question is always one that
+could settle the most items, so the most urgent one may be second.
 
 ## Looking ahead
 The checklist is for the start date. With `--through DATE`, which may be up to 2,000 days after it,
@@ -95,10 +108,16 @@ that does prints nothing.
 - The questions listed are exactly the published ones that some item waits for.
 - Each one's counts are the fewest and the most items that any acceptable answer settles, and no
   answer to any open question settles more than the first one could.
+- A question is marked urgent exactly if an entry on the checklist needs its answer and is dated no
+  later than 7 days after today. Its line has the title and date of the earliest such entry, or in a
+  tie of the one that was published first.
+- Urgent questions come ahead of the others, soonest first, and otherwise the ranked order is kept.
+  Only the first question may be out of that order, and only ahead of those that could settle fewer
+  items. Each is listed once, with the counts that the ranking gave it.
 
 **The page**
 - Each published rule has one entry, under the right section, with its title, date and source. A
-  section's entries are in order of date, and the questions are in their ranked order.
+  section's entries are in order of date, and the questions are in the order given above.
 - An entry has the line OVERDUE exactly if the duty surely applies, isn't done, and has a date before
   today that supposes no unfinished step. Today is `--today`, or else the date read from the clock.
 - The page is for the job that was read and the rulebooks that were fetched. They include the
@@ -147,9 +166,10 @@ that does prints nothing.
 - The range of `--through`, the order of one day's changes and of the questions for later, which
   version a lapsed rule is shown by, and that the message names the flawed day. An entry's notes
   other than OVERDUE, such as what its deadline counts from.
+- That of entries with the same date, the one that an urgent question names is first on the page.
 - The page's other words: its first lines, the names of sections and weekdays, why a duty is left
-  off, how a deadline is described, the warnings, which answers an entry says it needs, and the
-  sentences that give a question's counts and say how to answer it.
+  off, how a deadline is described, the warnings, which answers an entry says it needs, a
+  question's number, and the sentences that give its counts and say how to answer it.
 
 Ranking works out the whole checklist for each kind of answer to each open question. With plain
 conditions, its time grows with the square of the number of rules: about 2 seconds for 2,000 rules,
