@@ -27,8 +27,8 @@
 11. However I answer the open questions, a duty that BEGINS is owed that day, and one that ENDS
     isn't.
 12. Looking further ahead never alters the checklist, or a change that I was already shown.
-13. A question is marked urgent exactly if an entry on the checklist needs its answer and is dated no
-    later than 7 days after today.
+13. A question is marked urgent exactly if an entry on the checklist needs its answer and is dated
+    no later than 7 days after today.
 14. Urgency never changes which questions I'm asked, each once, or their counts, or a duty's entry.
 
 ## Other rules
