@@ -80,7 +80,8 @@ date. A duty's end cancels no deadline.
 
 ## What's proved
 These hold for every run that prints a checklist. It isn't proved that a run can't panic, but one
-that does prints nothing.
+that does prints nothing. The proofs begin with the job and the rulebooks as they were read. Reading
+them, down to a number's digits, and sending the right address are only tested.
 
 **Duties**
 - Every fetched rule that's in force on the start date is judged, by definitions in force that day.
@@ -100,20 +101,23 @@ that does prints nothing.
 - Once a deadline counts from a finished step, recording other steps as done on the same day or
   later never moves it.
 - If a date supposes that a step is done on time, that step surely applies and isn't done yet.
-- Answering an open question never moves a date, or changes whether a decided duty applies.
+- Answering an open question never moves a date on the checklist, or changes whether a decided duty
+  applies. It may still rule out a duty that was in doubt.
 
 **Questions**
-- An item that isn't settled waits for at least one question, and never for one that's been
+- An item on the checklist is settled once it's left off or done, or it applies and its date needs
+  no more answers. Until then it waits for at least one question, and never for one that's been
   answered. No answers to other questions could settle it.
-- The questions listed are exactly the published ones that some item waits for.
-- Each one's counts are the fewest and the most items that any acceptable answer settles, and no
-  answer to any open question settles more than the first one could.
+- The questions listed are exactly the published ones that some item waits for, each once.
+- Each one's counts are the fewest and the most items that any acceptable answer settles. Printing
+  the counts is only tested.
 - A question is marked urgent exactly if an entry on the checklist needs its answer and is dated no
   later than 7 days after today. Its line has the title and date of the earliest such entry, or in a
-  tie of the one that was published first.
-- Urgent questions come ahead of the others, soonest first, and otherwise the ranked order is kept.
-  Only the first question may be out of that order, and only ahead of those that could settle fewer
-  items. Each is listed once, with the counts that the ranking gave it.
+  tie of the one that comes first in the rulebooks.
+- No question could settle more items than the first one. If several could settle as many, the most
+  urgent of them is first.
+- After the first question come the urgent ones, soonest first, and then the rest. Where urgency is
+  equal, one that could settle more items goes first.
 
 **The page**
 - Each published rule has one entry, under the right section, with its title, date and source. A
@@ -131,23 +135,27 @@ that does prints nothing.
   change is a real one, and they're in order of day, with no duty twice on a day.
 - However the open questions are answered, a duty that BEGINS is owed that day, and one that ENDS
   isn't.
-- A change has a deadline exactly if it BEGINS or MAY BEGIN and isn't done. Its date follows the
-  reading above, and answering an open question never moves it.
+- A change has a deadline exactly if it BEGINS or MAY BEGIN and isn't done. Its date, if it has
+  one, follows "our reading" above.
+- Answering an open question never moves the deadline of a duty that still begins on the same day.
+  But an answer may show that it begins on another day, with a sooner or a later deadline.
 - Each change has one entry, with its day, its kind, and the title and source of that day's version
   if one is in force. It has the line OVERDUE exactly if it BEGINS, isn't done and was due before
   today.
-- The questions for later are exactly those that a change needs and the ranked list lacks. Which
+- The questions for later are exactly those that a change needs and the numbered list lacks. Which
   ones a change's deadline needs is only tested.
 - The checklist is printed first, and is the same whatever DATE is. That looking further never
   alters an earlier entry is only tested.
-- Apart from circles, there's a page only if no day through DATE has a flaw. A day after the start
-  is refused only for a flaw that it has, and no earlier day has one, again apart from circles.
 
 **Flawed records**
-- Apart from circles, records are refused exactly if they have a flaw: an id that's repeated or isn't
+
+These leave out circles, which are records that depend on themselves. See the next two sections.
+- Records that could be read are refused exactly if they have a flaw: an id that's repeated or isn't
   the publisher's, or a condition or a deadline that refers to something that's missing or to a
   question of the wrong kind. Rules and definitions that aren't in force are checked only for their
   publisher. An id in `replaces` isn't checked, so a misspelled one replaces nothing.
+- With `--through`, there's a page only if no day through DATE has a flaw. The day that's refused is
+  the first that has one.
 
 ## What's checked on every run
 - Records are refused for a circle only if it's really there. A library finds it, and its answer is
@@ -158,8 +166,8 @@ that does prints nothing.
 ## What's only tested
 - That every circle is found, and that the library's order always works.
 - That a date is said to move exactly when putting off the unfinished steps would move it.
-- Reading JSON, including a number's digits. That a valid job is accepted, and that one with an
-  unknown question or step is refused. That a refused entry is named.
+- That a valid job is accepted, and that one with an unknown question or step is refused. That a
+  refused entry is named.
 - That an address with up to 100 local areas is accepted.
 - The requests that are sent, and that no other area's rules are fetched. Retries, failures of the
   services, exit codes, and reading the date from the clock in the local time zone.
@@ -167,6 +175,7 @@ that does prints nothing.
   version a lapsed rule is shown by, and that the message names the flawed day. An entry's notes
   other than OVERDUE, such as what its deadline counts from.
 - That of entries with the same date, the one that an urgent question names is first on the page.
+- That questions which tie in urgency and in every count keep their order in the rulebooks.
 - The page's other words: its first lines, the names of sections and weekdays, why a duty is left
   off, how a deadline is described, the warnings, which answers an entry says it needs, a
   question's number, and the sentences that give its counts and say how to answer it.
