@@ -1,10 +1,7 @@
 # Notes
 
 ## Open questions
-- Should an urgent question come first even when another could settle more items? Urgent questions
-  were to go ahead of all others, but rule 6 gives first place to the one that could settle the
-  most, and the ticket didn't name that rule. For now rule 6 holds: that one question stays first,
-  even if it's less urgent or isn't urgent at all, and the urgent ones come straight after it.
+None.
 
 ## Rules that must always hold
 1. A duty is left off my checklist only when known facts rule it out. Something that I haven't
@@ -20,7 +17,8 @@
    checklist.
 8. Once a deadline counts from a finished step, recording another step as done on the same day or
    later never moves it.
-9. Answering an open question never moves a date that I've been given.
+9. Answering an open question never moves a date on the checklist, or the deadline of a change that
+   stays on the same day.
 10. For every day through the `--through` date, the checklist and the changes up to that day tell me
     exactly which duties apply then, which may, and which are ruled out. No change is missed or
     invented.
