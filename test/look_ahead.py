@@ -1,6 +1,6 @@
 #!/usr/bin/env python3
-# Runs the built program, $PROGRAM, with --through on the demo's rules and bakery job. Each case
-# lists all of its changes, and the dates were worked out by hand.
+# Runs the built program, $PROGRAM, on the demo's rules and bakery job, with and without --through.
+# Each case lists all of its changes, and the dates were worked out by hand.
 import copy
 import json
 import os
@@ -15,9 +15,9 @@ import services
 BORN, EARLY = "national/birth-date", "millbrook/early-shifts"
 
 
-def run(through, start="2027-03-01", answers={}, done={}, today="2027-06-01", rule=None):
+def run(through, start="2027-03-01", answers={}, done={}, today="2027-06-01", rules=[]):
     books = {book["authority"]: book for book in copy.deepcopy(services.RULEBOOKS)}
-    if rule:
+    for rule in rules:
         books[rule["id"].split("/")[0]]["rules"].append(rule)
 
     job = json.loads((DEMO / "bakery.json").read_text()) | {"start_date": start, "done": done}
@@ -28,10 +28,14 @@ def run(through, start="2027-03-01", answers={}, done={}, today="2027-06-01", ru
 
 
 def expect_changes(entries, through, later="", **job):
-    """Expects the page that's printed without the option, and then just these entries."""
-    plain, result = run(None, **job), run(through, **job)
+    """Expects the start date's checklist, and then just these entries."""
+    plain, result = run(job.get("start", "2027-03-01"), **job), run(through, **job)
     assert plain.returncode == result.returncode == 0, result.stderr
-    assert result.stdout == f"{plain.stdout}\nCHANGES AHEAD ({len(entries)})\n{''.join(entries)}{later}", result.stdout
+    checklist = plain.stdout.removesuffix("\nCHANGES AHEAD (0)\n")
+    heading = "CHANGES AHEAD" if through else "CHANGES SINCE THE START DATE"
+    section = f"\n{heading} ({len(entries)})\n{''.join(entries)}{later}" if through or entries else ""
+    assert result.stdout == checklist + section, result.stdout
+    assert run(None, **job).stdout.partition("\nCHANGES SINCE THE START DATE")[0] == checklist
 
 
 def entries_for(title, source):
@@ -87,14 +91,14 @@ expect_changes([
     card("Sat 2027-05-01  MAY END", NEEDS),
     LAPSED,
     card("Tue 2027-06-01  BEGINS", CARD_DUE, "It may have begun sooner."),
-], "2027-06-30", rule=rule)
+], "2027-06-30", rules=[rule])
 expect_changes([
     permit("Sat 2027-05-01  BEGINS", PERMIT_DUE, "OVERDUE."),
     card("Sat 2027-05-01  ENDS", 'Replaced by "Get a permit" (millbrook/permit).'),
     LAPSED,
     card("Tue 2027-06-01  BEGINS", CARD_DUE),
-], "2027-06-30", rule=rule, answers={EARLY: True})
-expect_changes([], "2027-06-30", rule=rule, answers={EARLY: False})
+], "2027-06-30", rules=[rule], answers={EARLY: True})
+expect_changes([], "2027-06-30", rules=[rule], answers={EARLY: False})
 
 # A new rule counts from a step.
 rule = {
@@ -109,13 +113,13 @@ for done, notes in [
     ({"national/register": "2027-02-12"}, ["Due Mon 2027-05-10, 7 days after it begins.", "OVERDUE."]),
     ({"national/register": "2027-05-06"}, ['Due Thu 2027-05-13, 7 days after "Register as an employer".']),
 ]:
-    expect_changes([log("Mon 2027-05-03  BEGINS", *notes)], "2027-06-30", today="2027-05-11", rule=rule, done=done)
+    expect_changes([log("Mon 2027-05-03  BEGINS", *notes)], "2027-06-30", today="2027-05-11", rules=[rule], done=done)
 
 # A second version overlaps the first from November.
 rule = {"id": "northshire/pay-statement", "title": "Pay", "source": "Act", "in_force": {"from": "2027-11-01"}, "due": {"from": "start"}}
-expect_changes([SEPTEMBER], "2027-10-31", rule=rule)
+expect_changes([SEPTEMBER], "2027-10-31", rules=[rule])
 for through in ["2027-11-01", "2027-12-31"]:
-    result = run(through, rule=rule)
+    result = run(through, rules=[rule])
     assert (result.returncode, result.stdout) == (4, "") and "2027-11-01" in result.stderr and rule["id"] in result.stderr, result
 
 # The ends of the range.
@@ -124,3 +128,27 @@ for through in ["2027-02-28", "2027-02-30", "2032-08-22"]:
     assert (result.returncode, result.stdout) == (2, ""), result
 expect_changes([], "2027-03-01")
 expect_changes([SEPTEMBER], "2032-08-21")
+
+# Without the option, the changes go through today.
+LATE_SEPTEMBER = statement("Wed 2027-09-01  BEGINS", "Due Wed 2027-09-01, on the day it begins.", "OVERDUE.")
+expect_changes([pension(JULY, DUE, "OVERDUE."), LATE_SEPTEMBER], None, today="2027-10-01", **short)
+expect_changes([pension(JULY, DUE)], None, today="2027-07-01", **short)
+expect_changes([], None, today="2027-06-30", **short)
+expect_changes([], None, today="2027-06-01", **short)
+expect_changes([pension(JULY, DUE, "OVERDUE.")], "2027-07-15", today="2027-10-01", **short)
+expect_changes(unsure, None, later, today="2027-07-01", start="2027-06-28", answers={"national/weekly-hours": 15, EARLY: False})
+
+# So the overlap in November matters once it has come.
+expect_changes([LATE_SEPTEMBER], None, today="2027-10-31", rules=[rule])
+result = run(None, today="2027-11-01", rules=[rule])
+assert (result.returncode, result.stdout) == (4, "") and "2027-11-01" in result.stderr, result
+result = run("2027-03-01", today="2027-11-01", rules=[rule])
+assert result.returncode == 0 and result.stdout.endswith("\nCHANGES AHEAD (0)\n"), result
+
+# They stop 2,000 days after the start.
+LOG = {"id": "national/log", "title": "Keep a log", "source": "Act", "due": {"from": "start"}}
+rules = [LOG | {"in_force": {"from": "2032-08-21"}}, LOG | {"id": "national/diary", "in_force": {"from": "2032-08-22"}}]
+expect_changes([
+    LATE_SEPTEMBER,
+    log("Sat 2032-08-21  BEGINS", "Due Sat 2032-08-21, on the day it begins.", "OVERDUE."),
+], None, today="2035-01-01", rules=rules, answers={BORN: "1990-05-05"})
