@@ -59,7 +59,20 @@ fn local_date() -> Date {
 // What follows the checklist, which is nothing without --through.
 fn changes_ahead(law: Law, job: Job, through: Date?, today: Date) -> Text {
   proved require is_law_on(law, job.facts.start)
-  claim if through is none { succeeds and result == "" }
+  spec first = time.epoch_day(job.facts.start)
+  claim if through is none and time.epoch_day(today) <= first { succeeds and result == "" }
+
+  // Without the option, no change is hidden that has happened by today, up to the limit.
+  claim if succeeds and through is none and time.epoch_day(today) > first {
+    last = time.date_of_epoch_day(min(time.epoch_day(today), first + 2000))
+    changes = look_ahead(law, job, last)
+    if changes.size == 0 {
+      result == ""
+    } else {
+      result == report.render_changes(changes, law, job, today)
+    }
+  }
+
   claim if succeeds and through is some(last) {
     result == report.render_changes(look_ahead(law, job, last), law, job, today)
   }

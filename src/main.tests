@@ -5,7 +5,7 @@ import server/scenarios {
   set_peer, set_peer_behavior, start_command, wait,
 }
 import ./calendar { Period }
-import ./helpers { asks, books, day, id, rule }
+import ./helpers { asks, books, day, days, id, rule }
 import ./ids { Name }
 import ./records { Rulebook }
 
@@ -451,6 +451,27 @@ test "the first day with a flaw is named, even if it's the start date" {
       expect_refusal(run_command("job"), 4, "have a mistake: two versions")
     } else {
       expect run_command("job --through {day(first - 1)}").exit_code == 0
+    }
+  })
+}
+
+// Two versions of a rule are each in force on one day. If it's the same day, that's a flaw.
+test "without the option, I'm told what --through today would tell me, up to the limit" {
+  (first, second) = each((0, 0), (0, 1), (1, 1), (2, 2000), (2000, 2001), (2001, 2001))
+  body = book_json(
+    books([
+      rule("register", in_force: days(first, first)),
+      rule("register", asks("drives"), :answer(id("payday")), in_force: days(second, second)),
+    ])[0]
+  )
+  with_services(() => {
+    set_peer_behavior("national", Behavior { body })
+    for today in [1, 2, 3, 1999, 2000, 2001, 9999] {
+      var expected = run_command("job --today {day(today)} --through {day(min(today, 2000))}")
+      expected.stdout = expected.stdout
+        .replace("\nCHANGES AHEAD (0)\n", "")
+        .replace("CHANGES AHEAD", "CHANGES SINCE THE START DATE")
+      expect run_command("job --today {day(today)}") == expected
     }
   })
 }
