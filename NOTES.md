@@ -19,15 +19,16 @@ None.
    later never moves it.
 9. Answering an open question never moves a date on the checklist, or the deadline of a change that
    stays on the same day.
-10. For every day through the `--through` date, the checklist and the changes up to that day tell me
-    exactly which duties apply then, which may, and which are ruled out. No change is missed or
-    invented.
+10. For every day that's looked at, the checklist and the changes up to that day tell me exactly
+    which duties apply then, which may, and which are ruled out. No change is missed or invented.
 11. However I answer the open questions, a duty that BEGINS is owed that day, and one that ENDS
     isn't.
 12. Looking further ahead never alters the checklist, or a change that I was already shown.
 13. A question is marked urgent exactly if an entry on the checklist needs its answer and is dated
     no later than 7 days after today.
 14. Urgency never changes which questions I'm asked, each once, or their counts, or a duty's entry.
+15. Without `--through`, I'm shown every change from the start date through today, for 2,000 days at
+    most.
 
 ## Other rules
 - A rule that only might be replaced stays on the checklist, awaiting an answer.
@@ -56,7 +57,7 @@ None.
 - Questions are ranked by the most items that one answer could settle. Ties go by how many they
   surely settle, then by how many wait for them, and then in the order that they were published.
 - Urgency goes by plain days, and by the date that an entry shows, even one that has passed or may
-  move. An entry with no date makes nothing urgent, and neither does one under CHANGES AHEAD.
+  move. An entry with no date makes nothing urgent, and neither does a change.
 - An urgent question has one more line, straight after its text. It names the earliest entry that
   makes it urgent, or in a tie the first on the page, in the same words if the date has passed.
 - Urgent questions are listed ahead of the others, soonest first. Those with the same date, and
@@ -93,7 +94,9 @@ None.
 - An entry needs each open question that its standing or its deadline waits for. A deadline after a
   step that isn't surely finished waits only for those that decide whether something done counts.
 - The questions that entries need and the ranked list lacks follow once each, in published order.
-- A flaw in the records of any day from the start through the `--through` date gives no page and
-  exit code 4, and the message names the first such day. Later flaws don't matter.
+- A flaw in the records of any day that's looked at gives no page and exit code 4. The message names
+  the first such day, unless there's no `--through` and today isn't after the start date. Later
+  flaws don't matter.
+- If today is over 2,000 days after the start, the page doesn't say where the changes stop.
 - A `--through` date that's out of range is refused before any request is made. A mistake in the
   job's answers or steps is reported ahead of a flaw that begins after the start date.

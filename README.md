@@ -70,6 +70,10 @@ is judged with your same answers, by that day's rules, definitions, replacements
         Due Wed 2027-09-01, on the day it begins.
         Source: Northshire County, Fair Pay Order 3 (northshire/pay-statement)
 
+Without `--through`, if today is after the start date, DATE is today, or 2,000 days after the start
+if that's sooner. The section is then headed CHANGES SINCE THE START DATE, and is left out if it's
+empty.
+
 Questions that only these entries need are listed last, under QUESTIONS FOR LATER. If the rules are
 inconsistent on any day through DATE, there's no page, and the message names the first such day.
 
@@ -129,7 +133,9 @@ them, down to a number's digits, and sending the right address are only tested.
 - No run fetches more than 100 local rulebooks, even one that prints nothing. A retry isn't counted.
 - The answers used are just those in the job, and a null is no answer.
 
-**Changes ahead**
+**Changes**
+- Without `--through`, the changes are those through today, for 2,000 days at most. All that follows
+  holds with that day as DATE.
 - For every day through DATE, the checklist and the changes up to that day give exactly the duties
   that apply, may apply and are ruled out, by the rules, definitions and ages of that day. Each
   change is a real one, and they're in order of day, with no duty twice on a day.
@@ -154,8 +160,8 @@ These leave out circles, which are records that depend on themselves. See the ne
   the publisher's, or a condition or a deadline that refers to something that's missing or to a
   question of the wrong kind. Rules and definitions that aren't in force are checked only for their
   publisher. An id in `replaces` isn't checked, so a misspelled one replaces nothing.
-- With `--through`, there's a page only if no day through DATE has a flaw. The day that's refused is
-  the first that has one.
+- There's a page only if no day through DATE has a flaw. The day that's refused is the first that
+  has one.
 
 ## What's checked on every run
 - Records are refused for a circle only if it's really there. A library finds it, and its answer is

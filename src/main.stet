@@ -19,8 +19,8 @@ const max_days_ahead = 2000
 // Lists an employer's duties for a new job, from the rule services at NATIONAL_URL and LOCAL_URL.
 data Options {
   job: cli.FileOrDash,  // a JSON file with the address, the start date and any answers
-  today: Date?,         // the day to judge overdue duties by, in place of this computer's date
-  through: Date?,       // also list the changes up to this day, at most 2,000 days after the start
+  today: Date?,  // the day to judge overdue duties by, in place of this computer's date
+  through: Date?,  // list the changes up to this day and not today, within 2,000 days of the start
 }
 
 Options is cli.Cli {
@@ -56,8 +56,15 @@ fn local_date() -> Date {
   here.to_local(Clock.now()).date
 }
 
-// What follows the checklist, which is nothing without --through.
-fn changes_ahead(law: Law, job: Job, through: Date?, today: Date) -> Text {
+// The last day whose changes are listed, or none if there's just the checklist.
+fn last_day(start: Date, through: Date?, today: Date) -> Date? {
+  if through is not none { return through }
+  if today <= start { return none }
+  Date.from_day_number(min(today.day_number(), start.day_number() + max_days_ahead))
+}
+
+// What follows the checklist.
+fn changes_section(law: Law, job: Job, through: Date?, today: Date) -> Text {
   proved require is_law_on(law, job.facts.start)
   spec first = time.epoch_day(job.facts.start)
   claim if through is none and time.epoch_day(today) <= first { succeeds and result == "" }
@@ -69,22 +76,30 @@ fn changes_ahead(law: Law, job: Job, through: Date?, today: Date) -> Text {
     if changes.size == 0 {
       result == ""
     } else {
-      result == report.render_changes(changes, law, job, today)
+      result == report.render_changes(:since_start, changes, law, job, today)
     }
   }
 
   claim if succeeds and through is some(last) {
-    result == report.render_changes(look_ahead(law, job, last), law, job, today)
+    result == report.render_changes(:ahead, look_ahead(law, job, last), law, job, today)
   }
 
-  last = through else return ""
+  last = last_day(job.facts.start, through, today) else return ""
   changes = look_ahead(law, job, last) catch e { fail flawed(e.flaw, e.day) }
-  report.render_changes(changes, law, job, today)
+  if through is not none {
+    return report.render_changes(:ahead, changes, law, job, today)
+  }
+
+  if changes.is_empty() {
+    ""
+  } else {
+    report.render_changes(:since_start, changes, law, job, today)
+  }
 }
 
 fn run(options: Options) {
   // All that's printed is the page for the job that was read, under all the rules for its address,
-  // and then that job's changes if they were asked for.
+  // and then that job's changes.
   claim before io.write_stdout(printed) {
     any read_job returned file {
       any Services.rulebooks(_, address) returned books {
@@ -99,11 +114,11 @@ fn run(options: Options) {
                     shown_address == address
                       and identical(shown_law, law)
                       and identical(shown_job, job)
-                      and any changes_ahead(first_law, same_job, through, _) returned ahead {
+                      and any changes_section(first_law, same_job, through, _) returned changes {
                         identical(first_law, law)
                           and identical(same_job, job)
                           and through == options.through
-                          and printed == page.bytes + ahead.bytes
+                          and printed == page.bytes + changes.bytes
                       }
                   }
               }
@@ -118,7 +133,7 @@ fn run(options: Options) {
       and any JobFile.checked(_, _, checked_on) returned _ { checked_on == day }
   }
 
-  claim before changes_ahead(_, _, _, day) {
+  claim before changes_section(_, _, _, day) {
     options.today == day or options.today is none and local_date returned day
   }
 
@@ -149,14 +164,14 @@ fn run(options: Options) {
   }
 
   law = Law.on(file.start_date, books) catch flaw {
-    fail flawed(flaw, options.through.map(_ => file.start_date))
+    fail flawed(flaw, last_day(file.start_date, options.through, today).map(_ => file.start_date))
   }
 
   job = file.checked(law, today) catch mistake { fail failure(:bad_job, mistake.message()) }
 
-  ahead = changes_ahead(law, job, options.through, today)
+  changes = changes_section(law, job, options.through, today)
 
-  io.write_stdout(report.render(file.address, law, job, today) + ahead) catch e {
+  io.write_stdout(report.render(file.address, law, job, today) + changes) catch e {
     fail failure(:output_lost, "the checklist is incomplete: {e}")
   }
 }

@@ -247,7 +247,7 @@ test "the urgent questions and their order follow from the page's entries" (
 
 fn changes_of(rules: [Rule], job: Job = Job { facts: facts() }, today: Date = start) -> Text {
   law = Law.on(start, books(rules))
-  render_changes(look_ahead(law, job, day(30)), law, job, today)
+  render_changes(:ahead, look_ahead(law, job, day(30)), law, job, today)
 }
 
 test "each kind of change is named, with that day's version or the last one" {

@@ -1,6 +1,12 @@
 // The changes after the start date, as the employer reads them.
 part of report
 
+// Which days the changes are for: through a day that was asked for, or through today.
+pub table Span | heading: Str {
+  ahead        | "CHANGES AHEAD"
+  since_start  | "CHANGES SINCE THE START DATE"
+}
+
 // ## What the section has to say
 
 spec fn label_for(change: Change) -> Str {
@@ -22,16 +28,16 @@ spec fn is_late(change: Change, today: Date) -> Bool {
 // ## Writing it
 
 // This follows the checklist. `law` is that of the start date.
-pub fn render_changes(changes: [Change], law: Law, job: Job, today: Date) -> Text {
+pub fn render_changes(span: Span, changes: [Change], law: Law, job: Job, today: Date) -> Text {
   claim any lines: List<Text> {
     result == as_text(lines)
       and lines
-        == ["", "CHANGES AHEAD ({changes.size})"]
+        == ["", "{span.heading} ({changes.size})"]
           + changes.flat_map(change => change_lines(change, law, job, today))
           + later_section(questions_for_later(changes, law, job))
   }
 
-  title: List<Text> = ["", "CHANGES AHEAD ({changes.size})"]
+  title: List<Text> = ["", "{span.heading} ({changes.size})"]
   entries = changes.flat_map(change => change_lines(change, law, job, today))
   as_text(title + entries + later_section(questions_for_later(changes, law, job)))
 }
