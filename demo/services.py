@@ -51,7 +51,7 @@ def serving(addresses=ADDRESSES, rulebooks=RULEBOOKS):
             pass
 
     with http.server.ThreadingHTTPServer(("127.0.0.1", 0), Handler) as server:
-        threading.Thread(target=server.serve_forever, daemon=True).start()
+        threading.Thread(target=server.serve_forever, kwargs={"poll_interval": 0.01}, daemon=True).start()
         base = f"http://127.0.0.1:{server.server_port}"
         try:
             yield {**os.environ, "NATIONAL_URL": f"{base}/national", "LOCAL_URL": f"{base}/local"}
