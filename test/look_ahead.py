@@ -13,10 +13,12 @@ sys.path.insert(0, str(DEMO))
 import services
 
 BORN, EARLY = "national/birth-date", "millbrook/early-shifts"
+HOURS, PAYDAY = "national/weekly-hours", "national/first-payday"
 
 
-def run(through, start="2027-03-01", answers={}, done={}, today="2027-06-01", rules=[]):
+def run(through, start="2027-03-01", answers={}, done={}, today="2027-06-01", rules=[], without=None):
     books = {book["authority"]: book for book in copy.deepcopy(services.RULEBOOKS)}
+    books["national"]["rules"] = [rule for rule in books["national"]["rules"] if rule["id"] != without]
     for rule in rules:
         books[rule["id"].split("/")[0]]["rules"].append(rule)
 
@@ -50,7 +52,7 @@ permit = entries_for("Get a permit", "Town of Millbrook, Bylaw (millbrook/permit
 log = entries_for("Keep a log", "Republic of Arden, Act (national/log)")
 
 # A new definition covers a short job, and then a new rule begins.
-short = {"start": "2027-06-28", "answers": {"national/weekly-hours": 15, BORN: "1990-05-05"}}
+short = {"start": "2027-06-28", "answers": {HOURS: 15, BORN: "1990-05-05"}}
 JULY, DUE = "Thu 2027-07-01  BEGINS", "Due Sat 2027-07-31, 30 days after it begins."
 SEPTEMBER = statement("Wed 2027-09-01  BEGINS", "Due Wed 2027-09-01, on the day it begins.")
 expect_changes([pension(JULY, DUE), SEPTEMBER], "2027-12-31", **short)
@@ -60,8 +62,8 @@ expect_changes([], "2027-06-30", **short)
 # With no birth date. The checklist asks for it only while early shifts are possible.
 unsure = [pension("Thu 2027-07-01  MAY BEGIN", DUE, "Needs an answer: When was the worker born?")]
 later = f'\nQUESTIONS FOR LATER\n-   When was the worker born?\n    Answer "{BORN}" with a date, as "YYYY-MM-DD".\n'
-expect_changes(unsure, "2027-07-01", start="2027-06-28", answers={"national/weekly-hours": 15})
-expect_changes(unsure, "2027-07-01", later, start="2027-06-28", answers={"national/weekly-hours": 15, EARLY: False})
+expect_changes(unsure, "2027-07-01", start="2027-06-28", answers={HOURS: 15})
+expect_changes(unsure, "2027-07-01", later, start="2027-06-28", answers={HOURS: 15, EARLY: False})
 
 # The worker turns 18.
 expect_changes([
@@ -136,7 +138,7 @@ expect_changes([pension(JULY, DUE)], None, today="2027-07-01", **short)
 expect_changes([], None, today="2027-06-30", **short)
 expect_changes([], None, today="2027-06-01", **short)
 expect_changes([pension(JULY, DUE, "OVERDUE.")], "2027-07-15", today="2027-10-01", **short)
-expect_changes(unsure, None, later, today="2027-07-01", start="2027-06-28", answers={"national/weekly-hours": 15, EARLY: False})
+expect_changes(unsure, None, later, today="2027-07-01", start="2027-06-28", answers={HOURS: 15, EARLY: False})
 
 # So the overlap in November matters once it has come.
 expect_changes([LATE_SEPTEMBER], None, today="2027-10-31", rules=[rule])
@@ -152,3 +154,38 @@ expect_changes([
     LATE_SEPTEMBER,
     log("Sat 2032-08-21  BEGINS", "Due Sat 2032-08-21, on the day it begins.", "OVERDUE."),
 ], None, today="2035-01-01", rules=rules, answers={BORN: "1990-05-05"})
+
+# A new version of the wage report shortens its deadline.
+REPORT = {"id": "national/wage-report", "title": "File a report", "source": "Act", "when": {"term": "national/employee"}}
+report = entries_for("File a report", "Republic of Arden, Act (national/wage-report)")
+first = REPORT | {"in_force": {"through": "2027-03-14"}, "due": {"from": {"answer": PAYDAY}, "plus": {"days": 30}}}
+second = REPORT | {"in_force": {"from": "2027-03-15"}, "due": {"from": {"answer": PAYDAY}, "plus": {"days": 3}}}
+versions = {"today": "2027-04-10", "without": REPORT["id"], "rules": [first, second]}
+paid = versions | {"answers": {PAYDAY: "2027-03-31"}}
+SOONER = "The records don't say which deadline binds you, so meet the sooner."
+AFTER_PAYDAY = '3 days after the date that answers "When is the first payday?"'
+OR_LATER, NEEDS_PAYDAY = "or counting from the day it begins if that's later", "Needs an answer: When is the first payday?"
+assert "[ ] Fri 2027-04-30  File a report\n" in run("2027-06-30", **paid).stdout
+expect_changes([
+    report("Mon 2027-03-15  NEW DEADLINE", f"Due Sat 2027-04-03, {AFTER_PAYDAY}.", "This date has passed.", SOONER),
+], "2027-06-30", **paid)
+expect_changes([
+    report("Mon 2027-03-15  NEW DEADLINE", f"Due {AFTER_PAYDAY}, {OR_LATER}.", SOONER, NEEDS_PAYDAY),
+], "2027-06-30", **versions)
+expect_changes([], "2027-06-30", done={REPORT["id"]: "2027-04-02"}, **paid)
+expect_changes([], "2027-06-30", **paid | {"rules": [first, second | {"title": "Report", "due": first["due"]}]})
+
+# A new version is due sooner, and has another condition.
+first = LOG | {"in_force": {"through": "2027-03-09"}, "when": {"answer": [HOURS, {"at_least": 20}]}, "due": {"from": "start", "plus": {"days": 90}}}
+second = LOG | {"in_force": {"from": "2027-03-10"}, "when": {"answer": [HOURS, {"at_least": 12}]}}
+THAT_DAY = "Due Wed 2027-03-10, on the day it begins."
+for hours, entries in [
+    (None, [log("Wed 2027-03-10  NEW DEADLINE", THAT_DAY, SOONER, "Needs an answer: How many hours a week is the job?")]),
+    (25, [log("Wed 2027-03-10  NEW DEADLINE", THAT_DAY, SOONER)]),
+    (15, [log("Wed 2027-03-10  BEGINS", THAT_DAY)]),
+    (10, []),
+]:
+    expect_changes(entries, "2027-03-31", today="2027-03-05", rules=[first, second], answers={HOURS: hours})
+expect_changes([
+    log("Wed 2027-03-10  MAY END", THAT_DAY, SOONER, NEEDS),
+], "2027-03-31", today="2027-03-05", rules=[first, second | {"when": {"answer": [EARLY, "yes"]}}], answers={HOURS: 25})
