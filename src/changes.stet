@@ -11,7 +11,7 @@ import ./flaws { Flaw }
 import ./ids { Id }
 import ./job { Job }
 import ./law { Law, have_same_records, is_law_on }
-import ./records { Rule, Rulebook }
+import ./records { Deadline, Rule, Rulebook }
 import ./schedule { later_deadline_of }
 
 // A duty that stands differently from the day before, when it stood as `was`. If no version is in
@@ -89,6 +89,35 @@ spec fn tell_truth_on(day: Date, changes: [Change], law: Law, job: Job) -> Bool 
     then.books == law.books and is_law_on(then, day) and every id: Id {
       told(id, time.epoch_day(day), changes, law, job)
         == standing_under(id, then, job.starting(day))
+    }
+  }
+}
+
+// Zero days is the event's own day, whichever kind they are.
+spec fn count_alike(first: Deadline, second: Deadline) -> Bool {
+  first.from == second.from
+    and (first.plus == second.plus
+      or first.plus is :days(0) | :business_days(0) and second.plus is :days(0) | :business_days(0))
+}
+
+// The day before, the duty had a version that counts from another event or by another offset.
+spec fn has_new_deadline(rule: Rule, day: Date, books: [Rulebook]) -> Bool {
+  any earlier in records_on(time.date_of_epoch_day(time.epoch_day(day) - 1), books).rules {
+    earlier.id == rule.id and not count_alike(earlier.due, rule.due)
+  }
+}
+
+// Each new deadline of an unfinished duty that may be owed that day is in one of its changes.
+spec fn tell_deadlines_on(day: Date, changes: [Change], books: [Rulebook], job: Job) -> Bool {
+  any then: Law {
+    then.books == books and is_law_on(then, day) and every rule in then.rules {
+      if has_new_deadline(rule, day, books)
+          and not job.done.has(rule.id)
+          and standing_under(rule.id, then, job.starting(day)) != :no {
+        any change in changes {
+          change.day == day and change.rule == rule and change.deadline is not none
+        }
+      }
     }
   }
 }
@@ -182,6 +211,13 @@ pub fn look_ahead(law: Law, job: Job, through: Date) -> List<Change> {
   claim if succeeds {
     every day: Date {
       if first < time.epoch_day(day) <= last { tell_truth_on(day, result, law, job) }
+    }
+  }
+
+  // Nor is a new deadline.
+  claim if succeeds {
+    every day: Date {
+      if first < time.epoch_day(day) <= last { tell_deadlines_on(day, result, law.books, job) }
     }
   }
 

@@ -98,9 +98,32 @@ fn Test.condition(self) -> Condition {
   }
 }
 
+// Each of these is a different deadline.
+type Timing = at_start | next_day | next_business_day | day_before | payday | day_before_payday
+
+fn Timing.deadline(self) -> Deadline {
+  Deadline {
+    from: if self is :payday | :day_before_payday { :answer(id("payday")) } else { :start },
+    plus: match self {
+      :at_start | :payday => :days(0)
+      :next_day => :days(1)
+      :next_business_day => :business_days(1)
+      :day_before | :day_before_payday => :days(-1)
+    },
+  }
+}
+
 // A rule's two versions are in force from the first of these days to before the second, and from
-// the third to before the fourth. A rule replaces only those after it, so there are no circles.
-data Versions { edges: [Offset; 4], tests: [Test; 2], replaces: [u8?; 2] }
+// the third to before the fourth. If they `adjoin`, the first lasts until the second begins. A rule
+// replaces only those after it, so there are no circles.
+data Versions {
+  edges: [Offset; 4],
+  adjoin: Bool,
+  tests: [Test; 2],
+  timings: [Timing; 2],
+  replaces: [u8?; 2],
+  is_done: Bool,
+}
 
 // "staff" is redefined on one day, and the worker may turn 18 on another.
 data History { rules: [Versions; 4], staff: [Test; 2], redefined: Offset, comes_of_age: Offset? }
@@ -108,13 +131,15 @@ data History { rules: [Versions; 4], staff: [Test; 2], redefined: Offset, comes_
 fn History.books(self) -> List<Rulebook> {
   var rules = List<Rule>()
   for at, versions in @rules {
-    edges = versions.edges.sorted()
+    var edges = versions.edges.sorted()
+    if versions.adjoin { edges[1] = edges[2] }
     for version in 0..2 {
       (first, end) = (edges[2 * version], edges[2 * version + 1])
       if first == end { continue }
       replaced = "r{at + 1 + (versions.replaces[version] else 9) % 10}"
       when = versions.tests[version].condition()
-      rules.push(rule("r{at}", when, replaces: [replaced], in_force: days(first, end - 1)))
+      due = versions.timings[version].deadline()
+      rules.push(rule("r{at}", when, due.from, due.plus, [replaced], days(first, end - 1)))
     }
   }
 
@@ -126,8 +151,16 @@ fn History.books(self) -> List<Rulebook> {
 }
 
 fn History.job(self) -> Job {
-  offset = @comes_of_age else return Job { facts: facts() }
-  Job { facts: facts([("born", :date(Date { ..day(offset), year: 2009 }))]) }
+  var job = Job { facts: facts() }
+  if @comes_of_age is some(offset) {
+    job.facts.answers[id("born")] = :date(Date { ..day(offset), year: 2009 })
+  }
+
+  for at, versions in @rules {
+    if versions.is_done { job.done[id("r{at}")] = start }
+  }
+
+  job
 }
 
 // The duties that aren't left off the checklist of a job that starts on this day.
@@ -172,5 +205,26 @@ test "whatever the answers, what begins is owed and what ends isn't" (history: H
     told = standing(change.status)
     actual = listed_on(change.day, published, complete).get(change.rule.id) else :no
     expect told == :unknown or told == actual
+  }
+}
+
+// How the deadline is counted of each duty that's unfinished and isn't left off on this day.
+fn owed_on(date: Date, published: [Rulebook], job: Job) -> Map<Id, Deadline> {
+  listed = listed_on(date, published, job)
+  owed =
+    Law.on(date, published).rules.filter(rule => listed.has(rule.id) and not job.done.has(rule.id))
+  Map.of(owed, rule => (rule.id, rule.due))
+}
+
+test "the last deadline that I was given for a duty is always that day's" (history: History) {
+  (published, job) = (history.books(), history.job())
+  changes = changes_in(published, job, day(horizon))
+  var given = owed_on(start, published, job)
+  for today in start.through(day(horizon)) {
+    for change in changes.filter(each => each.day == today and each.deadline is not none) {
+      given[change.rule.id] = change.rule.due
+    }
+
+    for duty, due in owed_on(today, published, job) { expect given.get(duty) == due }
   }
 }
