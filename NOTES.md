@@ -29,6 +29,8 @@ None.
 14. Urgency never changes which questions I'm asked, each once, or their counts, or a duty's entry.
 15. Without `--through`, I'm shown every change from the start date through today, for 2,000 days at
     most.
+16. On the days that are looked at, I'm told of every new deadline for an unfinished duty that I may
+    owe.
 
 ## Other rules
 - A rule that only might be replaced stays on the checklist, awaiting an answer.
@@ -82,14 +84,19 @@ None.
 
 ## Other rules for looking ahead
 - Each day is judged with the same answers, by that day's rules, definitions, replacements and ages.
-  A new version that leaves a duty standing as it did is no change.
+  A new version that leaves a duty standing as it did is no change, unless it has a new deadline.
+- A deadline is new if it counts from another event or by another offset, even if its date comes out
+  the same. Zero days and zero business days are one offset. A duty that only counts from a step
+  with a new deadline has no change of its own.
+- A new deadline is worked out as for a duty that may begin, so for rule 5 the new version's first
+  day is the beginning.
 - Changes are in order of day, and then of id, as its text is written.
 - An entry has the title and source of that day's version, or of the last one if none is in force.
   So it is with the title of a step or a replacement that it names.
 - If a step is surely finished by the day of a change, the change's deadline has its date, even
   while open questions decide whether the step was finished sooner still.
-- An entry is OVERDUE exactly if it BEGINS, isn't done, and is due before today. A past date on a
-  MAY BEGIN is noted. An end cancels no deadline, here or on the checklist.
+- An entry is OVERDUE exactly if it BEGINS, isn't done, and is due before today. A past date on any
+  other is noted. An end cancels no deadline, here or on the checklist.
 - If the duty is done, any of its entries says when, has no deadline and needs no answer.
 - An entry needs each open question that its standing or its deadline waits for. A deadline after a
   step that isn't surely finished waits only for those that decide whether something done counts.

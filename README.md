@@ -60,8 +60,9 @@ could settle the most items, so the most urgent one may be second.
 
 ## Looking ahead
 The checklist is for the start date. With `--through DATE`, which may be up to 2,000 days after it,
-the same page is followed by each day on which a duty BEGINS, MAY BEGIN, MAY END or ENDS. Each day
-is judged with your same answers, by that day's rules, definitions, replacements and ages:
+the same page is followed by each day on which a duty BEGINS, MAY BEGIN, MAY END, ENDS or has a NEW
+DEADLINE. Each day is judged with your same answers, by that day's rules, definitions, replacements
+and ages:
 
     python3 demo/services.py tmp/main demo/bakery.json --today 2027-02-15 --through 2027-12-31
 
@@ -81,6 +82,11 @@ inconsistent on any day through DATE, there's no page, and the message names the
 already hired. We count it from its event, or from the day of the change if that's later. A step
 counts from its first finish, judged by that day's rules, and until it's surely finished there's no
 date. A duty's end cancels no deadline.
+
+**So is a NEW DEADLINE.** It's listed when an unfinished duty applies or may apply as it did the day
+before, and its new version counts from another event or by another offset. We work it out as above,
+and leave the checklist's entry as it is. The records don't say which of the two binds you, so the
+entry tells you to meet the sooner, and is never OVERDUE. A MAY END with such a version does the same.
 
 ## What's proved
 These hold for every run that prints a checklist. It isn't proved that a run can't panic, but one
@@ -139,12 +145,14 @@ them, down to a number's digits, and sending the right address are only tested.
 - For every day through DATE, the checklist and the changes up to that day give exactly the duties
   that apply, may apply and are ruled out, by the rules, definitions and ages of that day. Each
   change is a real one, and they're in order of day, with no duty twice on a day.
+- Whenever a new version counts a duty's deadline from another event or by another offset, and the
+  duty isn't done and applies or may apply that day, it has a change that day with that deadline.
 - However the open questions are answered, a duty that BEGINS is owed that day, and one that ENDS
   isn't.
-- A change has a deadline exactly if it BEGINS or MAY BEGIN and isn't done. Its date, if it has
-  one, follows "our reading" above.
-- Answering an open question never moves the deadline of a duty that still begins on the same day.
-  But an answer may show that it begins on another day, with a sooner or a later deadline.
+- A change has a deadline exactly if it's one of those, or it BEGINS or MAY BEGIN and isn't done.
+  Its date, if it has one, follows "our reading" above.
+- Answering an open question never moves the deadline of a change that stays on the same day. But an
+  answer may show that a duty begins on another day, with a sooner or a later deadline.
 - Each change has one entry, with its day, its kind, and the title and source of that day's version
   if one is in force. It has the line OVERDUE exactly if it BEGINS, isn't done and was due before
   today.
@@ -179,7 +187,7 @@ These leave out circles, which are records that depend on themselves. See the ne
   services, exit codes, and reading the date from the clock in the local time zone.
 - The range of `--through`, the order of one day's changes and of the questions for later, which
   version a lapsed rule is shown by, and that the message names the flawed day. An entry's notes
-  other than OVERDUE, such as what its deadline counts from.
+  other than OVERDUE, such as what its deadline counts from, or to meet the sooner.
 - That of entries with the same date, the one that an urgent question names is first on the page.
 - That questions which tie in urgency and in every count keep their order in the rulebooks.
 - The page's other words: its first lines, the names of sections and weekdays, why a duty is left

@@ -72,7 +72,7 @@ pub proof fn answers_overturn_nothing(rule: Rule, law: Law, job: Job, later: Job
   day_stays(rule.due.from, law, job, later, law.steps)
 }
 
-// Nor does one move the date of a duty that begins later.
+// Nor does one move the deadline of a change that stays on the same day.
 pub proof fn answers_move_no_later_date(rule: Rule, law: Law, job: Job, later: Job) {
   require extends(later, job)
 

@@ -14,9 +14,9 @@ import ./law { Law, have_same_records, is_law_on }
 import ./records { Deadline, Rule, Rulebook }
 import ./schedule { later_deadline_of }
 
-// A duty that stands differently from the day before, when it stood as `was`. If no version is in
-// force, `status` is none and `rule` is the last one that was. It has a `deadline` if it begins, or
-// may begin, and isn't done.
+// A duty that stands differently from the day before, when it stood as `was`, or whose new version
+// has another deadline. If no version is in force, `status` is none and `rule` is the last one that
+// was. Unless it's done or it ends, it has a `deadline` if it begins, may begin or has a new one.
 pub data Change {
   day: Date,
   rule: Rule,
@@ -37,14 +37,17 @@ pub table Turn | label: Str {
   may_begin    | "MAY BEGIN"
   may_end      | "MAY END"
   ends         | "ENDS"
+  new_deadline | "NEW DEADLINE"
 }
 
-// The two have to differ.
+// A duty that stands as it did is a change only for its deadline.
 table turn(was: Truth, now: Truth) -> Turn {
-  _    | :yes     => :begins
-  :yes | :unknown => :may_end
-  _    | :unknown => :may_begin
-  _    | :no      => :ends
+  :yes     | :yes     => :new_deadline
+  _        | :yes     => :begins
+  :yes     | :unknown => :may_end
+  :unknown | :unknown => :new_deadline
+  :no      | :unknown => :may_begin
+  _        | :no      => :ends
 }
 
 pub fn Change.turn(self) -> Turn { turn(@was, standing(@status)) }
@@ -100,25 +103,39 @@ spec fn count_alike(first: Deadline, second: Deadline) -> Bool {
       or first.plus is :days(0) | :business_days(0) and second.plus is :days(0) | :business_days(0))
 }
 
+spec fn day_before(day: Date) -> Date { time.date_of_epoch_day(time.epoch_day(day) - 1) }
+
 // The day before, the duty had a version that counts from another event or by another offset.
 spec fn has_new_deadline(rule: Rule, day: Date, books: [Rulebook]) -> Bool {
-  any earlier in records_on(time.date_of_epoch_day(time.epoch_day(day) - 1), books).rules {
+  any earlier in records_on(day_before(day), books).rules {
     earlier.id == rule.id and not count_alike(earlier.due, rule.due)
   }
 }
 
-// Each new deadline of an unfinished duty that may be owed that day is in one of its changes.
-spec fn tell_deadlines_on(day: Date, changes: [Change], books: [Rulebook], job: Job) -> Bool {
-  any then: Law {
-    then.books == books and is_law_on(then, day) and every rule in then.rules {
-      if has_new_deadline(rule, day, books)
-          and not job.done.has(rule.id)
-          and standing_under(rule.id, then, job.starting(day)) != :no {
-        any change in changes {
-          change.day == day and change.rule == rule and change.deadline is not none
-        }
+// The duty is unfinished, may be owed, and has a new deadline. `law` and `job` are those of the
+// day.
+spec fn is_redated(rule: Rule, law: Law, job: Job) -> Bool {
+  has_new_deadline(rule, job.facts.start, law.books)
+    and not job.done.has(rule.id)
+    and standing_under(rule.id, law, job) != :no
+}
+
+spec fn give_new_deadlines(changes: [Change], law: Law, job: Job) -> Bool {
+  every rule in law.rules {
+    if is_redated(rule, law, job) {
+      any change in changes {
+        change.day == job.facts.start and change.rule == rule and change.deadline is not none
       }
     }
+  }
+}
+
+// Each new deadline of that day's own law is in one of the day's changes.
+spec fn tell_deadlines_on(day: Date, changes: [Change], books: [Rulebook], job: Job) -> Bool {
+  any then: Law {
+    then.books == books
+      and is_law_on(then, day)
+      and give_new_deadlines(changes, then, job.starting(day))
   }
 }
 
@@ -134,11 +151,12 @@ spec fn are_by_day(changes: [Change]) -> Bool {
 
 // `law` and `job` are those of the change's day.
 spec fn Change.is_under(self, law: Law, job: Job) -> Bool {
-  has_deadline = @done is none and (standing(@status) == :yes or @was == :no)
+  grows = standing(@status) != @was and (standing(@status) == :yes or @was == :no)
+  has_deadline = @done is none and grows or is_redated(@rule, law, job)
   @day == job.facts.start
     and @done == job.done.get(@rule.id)
     and standing(@status) == standing_under(@rule.id, law, job)
-    and standing(@status) != @was
+    and (standing(@status) != @was or is_redated(@rule, law, job))
     and (if @status is some(status) {
       law.rules.has(@rule) and is_status_of(status, @rule, law, job.facts)
     } else {
@@ -170,9 +188,17 @@ spec fn Change.is_right(self, books: [Rulebook], job: Job) -> Bool {
 // ## Finding them
 
 // The law of one day, and how each duty in force stands under it. `job` starts on that day.
-type Snapshot { law: Law, job: Job, known: Knowledge, statuses: Map<Id, Status> }
+type Snapshot {
+  law: Law,
+  job: Job,
+  known: Knowledge,
+  statuses: Map<Id, Status>,
+  deadlines: Map<Id, Deadline>,
+}
   claim is_about(@known, @law, @job)
   claim are_statuses_of(@statuses, @law.rules, @law, @job)
+  claim every rule in @law.rules { @deadlines.get(rule.id) == rule.due }
+  claim every id, _ in @deadlines { @statuses.has(id) }
 
 spec fn are_statuses_of(statuses: Map<Id, Status>, rules: [Rule], law: Law, job: Job) -> Bool {
   (every id: Id {
@@ -198,7 +224,8 @@ fn Snapshot.new(take law: Law, take job: Job) -> Snapshot {
     statuses[rule.id] = status_of(rule, law, known)
   }
 
-  Snapshot { law, job, known, statuses }
+  deadlines = Map.of(law.rules, rule => (rule.id, rule.due))
+  Snapshot { law, job, known, statuses, deadlines }
 }
 
 // The changes after the start date, in order of day and then of id. `law` is the start date's.
@@ -252,8 +279,10 @@ pub fn look_ahead(law: Law, job: Job, through: Date) -> List<Change> {
   for number in job.facts.start.day_number() + 1..through.day_number() + 1 {
     // The latest snapshot may be many days old, but it gives the standings of the day before.
     invariant latest.law.books == law.books and is_law_on(latest.law, latest.job.facts.start)
+    invariant is_law_on(latest.law, time.date_of_epoch_day(number - 1))
     invariant identical(latest.job, job.starting(latest.job.facts.start))
     invariant are_right_before(number, changes, law, job) and are_by_day(changes)
+    invariant have_deadlines_before(number, changes, law.books, job)
     invariant every id: Id {
       told(id, number - 1, changes, law, job) == standing_under(id, latest.law, latest.job)
     }
@@ -261,6 +290,8 @@ pub fn look_ahead(law: Law, job: Job, through: Date) -> List<Change> {
     day = Date.from_day_number(number)
     if latest.lasts_until(day) {
       proof add_a_day(day, changes, [], latest.law, law, job)
+      proof same_rules_redate_nothing(latest.law, job.starting(day))
+      proof add_deadlines(day, changes, [], latest.law, job)
       continue
     }
 
@@ -268,6 +299,7 @@ pub fn look_ahead(law: Law, job: Job, through: Date) -> List<Change> {
     next = Snapshot(then, job.starting(day))
     found = next.changes_since(latest)
     proof add_a_day(day, changes, found, next.law, law, job)
+    proof add_deadlines(day, changes, found, next.law, job)
     proof stay_by_day(day, changes, found)
     changes += found
     latest = next
@@ -293,6 +325,8 @@ fn Snapshot.lasts_until(self, day: Date) -> Bool {
 }
 
 fn Snapshot.changes_since(self, before: Snapshot) -> List<Change> {
+  proved require @follows(before)
+  claim give_new_deadlines(result, @law, @job)
   claim result.all_distinct(change => change.rule.id)
   claim every change in result {
     change.is_under(@law, @job)
@@ -305,19 +339,36 @@ fn Snapshot.changes_since(self, before: Snapshot) -> List<Change> {
       or any change in result { change.rule.id == id }
   }
 
-  rules = @law.rules + before.law.rules.filter(rule => not @statuses.has(rule.id))
-  prove rules.all_distinct(rule => rule.id)
-  changed = rules
-    .filter(rule => @standing_of(rule.id) != before.standing_of(rule.id))
-    .sorted_by(rule => "{rule.id}")
-  prove changed.all_distinct(rule => rule.id)
+  changed = @changed_rules(before)
   timeline = Timeline(@law, @job, @known)
-  changes = changed.map(rule => @change(rule, before.standing_of(rule.id), timeline))
-  prove every at, rule in changed { changes[at].rule.id == rule.id }
+  changes = changed.map(rule => @change(rule, before, timeline))
+  prove every at, rule in changed { changes[at].rule == rule }
   prove every rule in changed {
-    any change in changes { change.rule.id == rule.id }
+    any change in changes { change.rule == rule }
   }
 
+  changes
+}
+
+fn Snapshot.changed_rules(self, before: Snapshot) -> List<Rule> {
+  proved require @follows(before)
+  claim result.all_distinct(rule => rule.id)
+  claim every rule in result { @has_change(rule, before) }
+  claim every rule in @law.rules {
+    if is_redated(rule, @law, @job) { result.has(rule) }
+  }
+
+  claim every id: Id {
+    standing_under(id, @law, @job) == standing_under(id, before.law, before.job)
+      or any rule in result { rule.id == id }
+  }
+
+  rules = @law.rules + before.law.rules.filter(rule => not @statuses.has(rule.id))
+  prove rules.all_distinct(rule => rule.id)
+  prove every rule in rules { @law.rules.has(rule) or not @statuses.has(rule.id) }
+  changed = rules
+    .filter(rule => @standing_of(rule.id) != before.standing_of(rule.id) or @redates(rule, before))
+    .sorted_by(rule => "{rule.id}")
   prove every rule in rules {
     standing_under(rule.id, @law, @job) == standing_under(rule.id, before.law, before.job)
       or changed.has(rule)
@@ -327,22 +378,43 @@ fn Snapshot.changes_since(self, before: Snapshot) -> List<Change> {
     any other in rules { other.id == rule.id }
   }
 
-  changes
+  changed
 }
 
-fn Snapshot.change(self, rule: Rule, was: Truth, timeline: Timeline) -> Change {
+fn Snapshot.change(self, rule: Rule, before: Snapshot, timeline: Timeline) -> Change {
+  proved require @follows(before)
   proved require identical(timeline.law, @law)
     and identical(timeline.job, @job)
     and identical(timeline.steps, @law.steps)
-  proved require @law.rules.has(rule) or not @statuses.has(rule.id)
-  proved require was != standing_under(rule.id, @law, @job)
-  claim result.rule == rule and result.was == was
+  proved require @has_change(rule, before)
+  claim result.rule == rule and result.was == standing_under(rule.id, before.law, before.job)
   claim result.is_under(@law, @job) and result.is_safe_under(@law, @job)
 
+  was = before.standing_of(rule.id)
   done = @job.done.get(rule.id)
   has_deadline = turn(was, @standing_of(rule.id)) is :begins | :may_begin and done is none
+    or @redates(rule, before)
   deadline: LaterDue? = if has_deadline { timeline.later_due(rule) } else { none }
   Change { day: @job.facts.start, rule, was, status: @statuses.get(rule.id), done, deadline }
+}
+
+// `before` has the rules of the day before this one.
+spec fn Snapshot.follows(self, before: Snapshot) -> Bool {
+  before.law.rules == records_on(day_before(@job.facts.start), @law.books).rules
+}
+
+// The rule is this day's version, if there is one, and its duty has changed.
+spec fn Snapshot.has_change(self, rule: Rule, before: Snapshot) -> Bool {
+  (@law.rules.has(rule) or not @statuses.has(rule.id))
+    and (standing_under(rule.id, before.law, before.job) != standing_under(rule.id, @law, @job)
+      or is_redated(rule, @law, @job))
+}
+
+fn Snapshot.redates(self, rule: Rule, before: Snapshot) -> Bool {
+  claim if @follows(before) { result == is_redated(rule, @law, @job) }
+
+  earlier = before.deadlines.get(rule.id) else return false
+  not earlier.counts_like(rule.due) and not @job.done.has(rule.id) and @standing_of(rule.id) != :no
 }
 
 fn Snapshot.standing_of(self, id: Id) -> Truth {

@@ -27,14 +27,27 @@ test "a duty begins on its rule's first day, and ends on the day after its last"
   expect turns(published, through: start).is_empty()
 }
 
-test "a new version is a change only if the duty stands differently" {
+test "a new version is a change only if the duty stands differently or has another deadline" {
   expect turns(books([
     rule("tax", in_force: days(0, 1)),
     rule("tax", asks("food"), plus: :days(9), in_force: days(2, 3)),
     rule("tax", asks("drives"), in_force: days(4, 5)),
     rule("tax", adult, in_force: days(6, 7)),
     rule("tax", asks("nights"), in_force: days(8, 9)),
-  ])) == ["2027-03-05 national/tax yes unknown", "2027-03-09 national/tax unknown no"]
+  ]))
+    == [
+      "2027-03-03 national/tax yes yes",
+      "2027-03-05 national/tax yes unknown",
+      "2027-03-09 national/tax unknown no",
+    ]
+}
+
+test "zero business days aren't a new deadline after zero days, but one is after one" {
+  count = each(0, 1)
+  expect turns(books([
+    rule("tax", plus: :days(count), in_force: days(0, 1)),
+    rule("tax", plus: :business_days(count), in_force: days(2, 99)),
+  ])).size == count
 }
 
 test "a worker who was born on 29 February comes of age on 1 March" {
@@ -186,7 +199,12 @@ test "the checklist and the changes so far give each day's own checklist" (histo
   for today in start.through(day(horizon)) {
     for change in changes.filter(each => each.day == today) {
       expect change.was == (told.get(change.rule.id) else :no)
-      expect change.was != standing(change.status)
+      if change.was == standing(change.status) {
+        yesterday = day(time.days_between(start, today) - 1)
+        expect owed_on(yesterday, published, job)[change.rule.id]
+          != owed_on(today, published, job)[change.rule.id]
+      }
+
       told[change.rule.id] = standing(change.status)
     }
 

@@ -15,6 +15,13 @@ pub type Offset = days(DayCount) | business_days(DayCount)
 
 pub data Deadline { from: Event, plus: Offset = :days(0) }
 
+// Zero business days are the same as zero days.
+pub fn Deadline.counts_like(self, other: Deadline) -> Bool {
+  @from == other.from and (@plus == other.plus or @plus.is_zero() and other.plus.is_zero())
+}
+
+fn Offset.is_zero(self) -> Bool { self is :days(0) | :business_days(0) }
+
 // One version of a duty. Other versions have the same id, and are in force on other days.
 pub data Rule {
   id: Id,

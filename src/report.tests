@@ -375,6 +375,35 @@ test "a change is overdue once its date has passed, even after the duty ends, un
   expect not finished.contains("Needs an answer") and not finished.contains("QUESTIONS")
 }
 
+const meet_sooner = "The records don't say which deadline binds you, so meet the sooner."
+
+test "a new deadline is never overdue, and says to meet the sooner" {
+  (old_when, new_when, label, needs) = each(
+    (asks("food"), asks("food"), "NEW DEADLINE", ""),
+    (asks("drives"), asks("drives"), "NEW DEADLINE", "    {needs_drives}\n"),
+    (asks("food"), asks("drives"), "MAY END", "    {needs_drives}\n"),
+  )
+  rules = [
+    rule("tax", old_when, plus: :days(30), in_force: days(0, 0)),
+    rule("tax", new_when, :step(id("fee")), :days(1), in_force: days(1, 99)),
+    rule("fee"),
+  ]
+  var job = Job { facts: facts(), done: Map.of_pairs([(id("fee"), day(2))]) }
+  expect changes_of(rules, job, day(9)).contains("""
+    CHANGES AHEAD (1)
+    Tue 2027-03-02  {label}  Do tax
+        Due Thu 2027-03-04, 1 day after "Do fee".
+        This date has passed.
+        {meet_sooner}
+    {needs}    Source
+    """)
+
+  job.done[id("tax")] = day(5)
+  finished = changes_of(rules, job, day(9))
+  expect finished.count("Do tax") == finished.count("MAY END  Do tax\n    Done on")
+  expect finished.contains("Do tax") == (label == "MAY END") and not finished.contains(meet_sooner)
+}
+
 test "a change needs the answers for its standing, and for its deadline if it has one" {
   page = changes_of([
     rule("a", from: payday, in_force: days(1, 99)),

@@ -10,6 +10,7 @@ pub table Span | heading: Str {
 // ## What the section has to say
 
 spec fn label_for(change: Change) -> Str {
+  if standing(change.status) == change.was and change.was != :no { return "NEW DEADLINE" }
   match standing(change.status) {
     :yes => "BEGINS"
     :unknown => if change.was == :yes { "MAY END" } else { "MAY BEGIN" }
@@ -20,6 +21,7 @@ spec fn label_for(change: Change) -> Str {
 // A change has a deadline only while its duty isn't done.
 spec fn is_late(change: Change, today: Date) -> Bool {
   change.status is some(:applies)
+    and change.was != :yes
     and change.deadline is some(deadline)
     and deadline.due is :on(date, _)
     and time.epoch_day(date) < time.epoch_day(today)
@@ -85,6 +87,10 @@ fn change_lines(change: Change, law: Law, job: Job, today: Date) -> List<Text> {
   headline = "{with_weekday(change.day)}  {change.turn().label}  {change.rule.title}"
   var notes = List<Text>()
   if change.deadline is some(deadline) { notes += page.deadline_notes(deadline, change) }
+  if change.deadline is not none and change.turn() is :new_deadline | :may_end {
+    notes.push("The records don't say which deadline binds you, so meet the sooner.")
+  }
+
   notes += page.explanation(change)
   if change.done is some(day) { notes.push("Done on {with_weekday(day)}.") }
   notes += page.needs(change.open_questions())

@@ -85,3 +85,33 @@ proof fn stay_by_day(day: Date, changes: [Change], more: [Change]) {
   require every change in more { change.day == day }
   claim are_by_day(changes + more)
 }
+
+spec fn have_deadlines_before(end: Int, changes: [Change], books: [Rulebook], job: Job) -> Bool {
+  every day: Date {
+    if time.epoch_day(job.facts.start) < time.epoch_day(day) < end {
+      tell_deadlines_on(day, changes, books, job)
+    }
+  }
+}
+
+proof fn same_rules_redate_nothing(law: Law, job: Job) {
+  require is_law_on(law, day_before(job.facts.start))
+  claim give_new_deadlines([], law, job)
+}
+
+proof fn add_deadlines(day: Date, changes: [Change], more: [Change], then: Law, job: Job) {
+  spec number = time.epoch_day(day)
+
+  require have_deadlines_before(number, changes, then.books, job)
+  require is_law_on(then, day) and give_new_deadlines(more, then, job.starting(day))
+
+  claim have_deadlines_before(number + 1, changes + more, then.books, job)
+
+  prove give_new_deadlines(changes + more, then, job.starting(day))
+  prove tell_deadlines_on(day, changes + more, then.books, job)
+  prove every earlier: Date {
+    if tell_deadlines_on(earlier, changes, then.books, job) {
+      tell_deadlines_on(earlier, changes + more, then.books, job)
+    }
+  }
+}
