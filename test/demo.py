@@ -11,8 +11,8 @@ sys.path.insert(0, str(DEMO))
 import services
 
 
-def checklist(job, environment):
-    command = [os.environ["PROGRAM"], "-", "--today", "2027-02-15"]
+def checklist(job, environment, today="2027-02-15"):
+    command = [os.environ["PROGRAM"], "-", "--today", today]
     return subprocess.check_output(command, input=json.dumps(job), env=environment, text=True, timeout=60)
 
 
@@ -60,3 +60,18 @@ with services.serving() as environment:
 
     # Outside the county, nothing replaces the national notice.
     assert "[ ] Mon 2027-03-15  Notify" in checklist(job | {"address": "1 Capital Square"}, environment)
+
+    # A birth date after the start date is pointed out, and judged like any other.
+    job = json.loads((DEMO / "bakery.json").read_text())
+
+    def page_with(answers):
+        return checklist(job | {"answers": job["answers"] | answers}, environment, today="2027-04-15")
+
+    newborn = page_with({"national/birth-date": "2027-03-01"})
+    assert "Check this:" not in newborn + page_with({"national/first-payday": "2027-03-31"})
+    for born in ["2090-05-05", "2027-03-02"]:
+        lines = newborn.replace("born? 2027-03-01", f"born? {born}").splitlines()
+        assert lines[3].startswith("Rules from:")
+        lines.insert(4, f"Check this: When was the worker born? {born} is after the start date.")
+        page = page_with({"national/birth-date": born})
+        assert page.splitlines() == lines, page
