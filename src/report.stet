@@ -6,12 +6,13 @@ import time { Date }
 import ./calendar { Weekday, weekday_on }
 import ./changes { Change, standing }
 import ./checklist { Item, assemble, is_item_for }
+import ./conditions { Condition, uses_criterion }
 import ./deadlines { Due, LaterDue }
 import ./duties { truth_of_duty }
 import ./ids { Id }
 import ./job { Job }
 import ./law { Law }
-import ./questions { Question }
+import ./questions { Criterion, Question }
 import ./ranking { waiting_for, waiting_items }
 import ./records { Deadline, Offset, Rule }
 import ./schedule { deadline_of }
@@ -116,6 +117,22 @@ spec fn section_of(entries: [Entry], section: Section) -> [Text] {
   ["", "{section.heading} ({listed.size})"] + listed.flat_map(entry => entry.lines)
 }
 
+spec fn asks_age(condition: Condition, question: Id) -> Bool {
+  any criterion: Criterion {
+    criterion is :years_ago_at_least(_) and uses_criterion(condition, question, criterion)
+  }
+}
+
+// The answer is after the start date, and some record, in force or not, asks how long ago it was.
+spec fn is_suspect(question: Id, law: Law, job: Job) -> Bool {
+  job.facts.answers.get(question) is some(:date(date))
+    and time.epoch_day(date) > time.epoch_day(job.facts.start)
+    and any book in law.books {
+      (any rule in book.rules { asks_age(rule.when, question) })
+        or any definition in book.definitions { asks_age(definition.means, question) }
+    }
+}
+
 // ## Writing it
 
 // What's needed to put an item into words.
@@ -164,6 +181,16 @@ fn by_date(take entries: List<Entry>) -> List<Entry> {
 }
 
 fn heading(address: Str, law: Law, job: Job, today: Date) -> List<Text> {
+  // It ends with one warning for each answer that's suspect, and none for any other.
+  spec suspects = law.questions.values().filter(question => is_suspect(question.id, law, job))
+  claim result.size == 4 + suspects.size and every at, question in suspects {
+    job.facts.answers.get(question.id) is some(:date(date))
+      and result[4 + at].bytes
+        == "Check this: {question.text} ".bytes
+          + time.date_text(date)
+          + " is after the start date.".bytes
+  }
+
   [
     "First hire checklist, as of {with_weekday(today)}",
     "Workplace:  {address}",
