@@ -65,6 +65,7 @@ None.
 - Urgent questions are listed ahead of the others, soonest first. Those with the same date, and
   those that aren't urgent, keep their ranked order. Then, for rule 6, the first in that order of
   those that could settle the most items goes to the top. They're numbered as they're listed.
+- "Check this:" lines are in the order that their questions were published.
 - A null answer is no answer. An answer or a finished step that the fetched records don't know is
   refused, and so is a step that's done after today.
 - A refused entry of `answers` or `done` is named as it was written, with what's wrong. If the file

@@ -43,6 +43,12 @@ Add answers as you're asked for them, and steps as you finish them, and run it a
       "done": {"national/register": "2027-02-12"}
     }
 
+A date that's after the start date gets a warning at the top of the page, if any fetched rule or
+definition asks how many years ago it was. It's still used as you gave it, since the records don't
+say which dates are births. Other mistyped dates aren't caught.
+
+    Check this: When was the worker born? 2090-05-05 is after the start date.
+
 It exits with 0 for a checklist, 1 for a mistake in the job, 2 for a wrong option or setting, 3 if a
 service fails or can't be understood, 4 if the rules are inconsistent, and 5 if output was lost.
 
@@ -134,6 +140,8 @@ them, down to a number's digits, and sending the right address are only tested.
   section's entries are in order of date, and the questions are in the order given above.
 - An entry has the line OVERDUE exactly if the duty surely applies, isn't done, and has a date before
   today that supposes no unfinished step. Today is `--today`, or else the date read from the clock.
+- An answer has a "Check this:" line exactly if it's a date after the start date, and a fetched rule
+  or definition, in force or not, asks how many years ago it was. Their order is only tested.
 - The page is for the job that was read and the rulebooks that were fetched. They include the
   nation's, and one for each area that the local service named, or that one of those lies in.
 - No run fetches more than 100 local rulebooks, even one that prints nothing. A retry isn't counted.
@@ -190,7 +198,7 @@ These leave out circles, which are records that depend on themselves. See the ne
   other than OVERDUE, such as what its deadline counts from, or to meet the sooner.
 - That of entries with the same date, the one that an urgent question names is first on the page.
 - That questions which tie in urgency and in every count keep their order in the rulebooks.
-- The page's other words: its first lines, the names of sections and weekdays, why a duty is left
+- The page's other words: its first four lines, the names of sections and weekdays, why a duty is left
   off, how a deadline is described, the warnings, which answers an entry says it needs, a
   question's number, and the sentences that give its counts and say how to answer it.
 

@@ -49,6 +49,24 @@ pub spec fn uses_criterion(condition: Condition, question: Id, criterion: Criter
   }
 }
 
+pub spec fn asks_age(condition: Condition, question: Id) -> Bool {
+  any criterion: Criterion {
+    criterion is :years_ago_at_least(_) and uses_criterion(condition, question, criterion)
+  }
+}
+
+// Whether it asks how many years ago this question's answer was, leaving aside the terms it uses.
+pub fn Condition.counts_years_since(self, question: Id) -> Bool {
+  claim result == asks_age(self, question)
+
+  match self {
+    :all(parts) | :any(parts) => parts.any(part => part.counts_years_since(question))
+    :negation(inner) => inner.counts_years_since(question)
+    :term(_) => false
+    :answer(id, criterion) => id == question and criterion is :years_ago_at_least(_)
+  }
+}
+
 // ## What conditions mean
 
 // One way that things might really be, with nothing unknown. `terms` are those that hold.

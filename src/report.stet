@@ -6,13 +6,13 @@ import time { Date }
 import ./calendar { Weekday, weekday_on }
 import ./changes { Change, standing }
 import ./checklist { Item, assemble, is_item_for }
-import ./conditions { Condition, uses_criterion }
+import ./conditions { asks_age }
 import ./deadlines { Due, LaterDue }
 import ./duties { truth_of_duty }
 import ./ids { Id }
 import ./job { Job }
 import ./law { Law }
-import ./questions { Criterion, Question }
+import ./questions { Answer, Question }
 import ./ranking { waiting_for, waiting_items }
 import ./records { Deadline, Offset, Rule }
 import ./schedule { deadline_of }
@@ -117,12 +117,6 @@ spec fn section_of(entries: [Entry], section: Section) -> [Text] {
   ["", "{section.heading} ({listed.size})"] + listed.flat_map(entry => entry.lines)
 }
 
-spec fn asks_age(condition: Condition, question: Id) -> Bool {
-  any criterion: Criterion {
-    criterion is :years_ago_at_least(_) and uses_criterion(condition, question, criterion)
-  }
-}
-
 // The answer is after the start date, and some record, in force or not, asks how long ago it was.
 spec fn is_suspect(question: Id, law: Law, job: Job) -> Bool {
   job.facts.answers.get(question) is some(:date(date))
@@ -191,12 +185,30 @@ fn heading(address: Str, law: Law, job: Job, today: Date) -> List<Text> {
           + " is after the start date.".bytes
   }
 
-  [
+  var lines: List<Text> = [
     "First hire checklist, as of {with_weekday(today)}",
     "Workplace:  {address}",
     "Start date: {with_weekday(job.facts.start)}",
     "Rules from: {law.books.map(book => book.name).join("; ")}",
   ]
+  questions = law.questions.values().filter(question => needs_checking(question.id, law, job))
+  lines + questions.map(question => warning(question, job.facts.answers[question.id]))
+}
+
+// The records don't say which dates are births, so one that's in the future can't be refused.
+fn needs_checking(question: Id, law: Law, job: Job) -> Bool {
+  claim result == is_suspect(question, law, job)
+
+  job.facts.answers.get(question) is some(:date(date))
+    and date > job.facts.start
+    and law.books.any(
+      book => book.rules.any(rule => rule.when.counts_years_since(question))
+        or book.definitions.any(definition => definition.means.counts_years_since(question))
+    )
+}
+
+fn warning(question: Question, answer: Answer) -> Text {
+  "Check this: {question.text} {answer.in_words()} is after the start date."
 }
 
 fn section_lines(entries: [Entry], section: Section) -> List<Text> {

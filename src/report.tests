@@ -1,5 +1,5 @@
 import ./changes { look_ahead }
-import ./conditions { Condition }
+import ./conditions { Condition, Definition }
 import ./helpers { asks, books, date, day, days, expired, facts, id, rule, start }
 import ./questions { Answer }
 import ./ranking { rank_questions }
@@ -181,6 +181,39 @@ test "every rule is on the page once, with its source" (sketches: Sketches, pick
   law = law_of(sketches)
   page = render("1 Mill Lane", law, job_of(picks), start)
   for each in law.rules { expect page.count("Act 1 ({each.id})\n") == 1 }
+}
+
+test "future dates are pointed out in published order, whichever record asks for their age" {
+  (born, paid) = (
+    Condition.answer(id("born"), :years_ago_at_least(18)),
+    Condition.answer(id("payday"), :years_ago_at_least(1)),
+  )
+  in_force = each(expired, days(0, 0), days(9, 9))
+  nested = Condition.all([asks("nights"), :negation(:any([paid, born]))])
+  published = each(
+    books([rule("a", paid, in_force: in_force), rule("town/b", born)]),
+    books([rule("town/a", nested, in_force: in_force)]),
+    books([], [Definition { id: id("town/unused"), in_force, means: nested }]),
+  )
+  job = Job { facts: facts([("payday", :date(day(2))), ("born", :date(day(1)))]) }
+  expect render("1 Mill Lane", Law.on(start, published), job, day(9)).contains("""
+    Rules from: Nation; Town
+    Check this: born? 2027-03-02 is after the start date.
+    Check this: payday? 2027-03-03 is after the start date.
+
+
+    """)
+}
+
+test "a future date isn't pointed out unless its age is asked" {
+  page = page_of(
+    [
+      rule("a", :answer(id("born"), :years_ago_at_least(18)), payday),
+      rule("b", :all([asks("payday"), :term(id("gone"))]), in_force: expired),
+    ],
+    Job { facts: facts([("payday", :date(day(30))), ("born", :date(start))]) },
+  )
+  expect not page.contains("Check this")
 }
 
 // ## Urgent questions
