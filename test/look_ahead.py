@@ -189,3 +189,13 @@ for hours, entries in [
 expect_changes([
     log("Wed 2027-03-10  MAY END", THAT_DAY, SOONER, NEEDS),
 ], "2027-03-31", today="2027-03-05", rules=[first, second | {"when": {"answer": [EARLY, "yes"]}}], answers={HOURS: 25})
+
+# A rule counts from a step that begins later.
+rule = {"id": "northshire/copy", "title": "File a copy", "source": "Act", "due": {"from": {"step": "northshire/pay-statement"}, "plus": {"days": 5}}}
+page = run("2027-12-31", today="2027-09-20", rules=[rule]).stdout
+assert LATE_SEPTEMBER in page and "You don't have to do" not in page, page
+assert """
+[ ] (no date)       File a copy
+    Due 5 days after "Give the worker a pay range statement".
+    "Give the worker a pay range statement" isn't required on the start date, so ask the authority for a date.
+    Source""" in page, page
