@@ -329,6 +329,36 @@ test "a duty that ends says why, and when it was done" {
   expect page.contains("ENDS  Do tax\n    You answered: nights? no\n    Done on Fri 2027-02-26.\n")
 }
 
+// Here "tax" is left off in each way that can pass, and two duties count from it in a chain.
+test "all that the checklist holds against a duty that begins later is about the start date" {
+  adult = Condition.answer(id("born"), :years_ago_at_least(18))
+  later = rule("tax", in_force: days(1, 99))
+  versions: List<Rule> = each(
+    [later],
+    [rule("tax", in_force: expired), later],
+    [rule("tax", asks("nights"), in_force: days(0, 0)), later],
+    [rule("tax", :any([]), in_force: days(0, 0)), later],
+    [rule("tax", adult)],
+    [rule("tax", :term(id("staff")))],
+  )
+  definitions = [
+    Definition { id: id("staff"), in_force: days(0, 0), means: each(asks("nights"), :any([])) },
+    Definition { id: id("staff"), in_force: days(1, 99), means: asks("food") },
+  ]
+  chain: List<Rule> = [rule("a", from: tax), rule("b", from: :step(id("a")))]
+  law = Law.on(start, books(versions + chain, definitions))
+  job = Job { facts: facts([("born", :date(date("2009-03-02")))]) }
+  expect look_ahead(law, job, day(1))
+    .any(change => change.rule.id == id("tax") and change.turn() == :begins)
+
+  notes = render("1 Mill Lane", law, job, day(9)).lines().filter(line => line.starts_with("    "))
+  verdicts = notes.filter(
+    note => not ["Due ", "Source: ", "You answered: "].any(fact => note.trim().starts_with(fact))
+  )
+  expect verdicts.size >= 2
+  for verdict in verdicts { expect verdict.contains(" on the start date") }
+}
+
 test "a service's text can't forge a change" {
   page = changes_of([Rule { ..rule("tax", in_force: days(1, 99)), title: "Tax\nForged" }])
   expect page.contains("BEGINS  Tax\u{fffd}Forged\n")
