@@ -38,8 +38,10 @@ None.
   effect, since listing both duties is the safe side.
 - If C replaces B and B replaces A, then A is replaced only when B's own condition is met.
 - Each part of a condition is judged alone, so "x or not x" waits for x.
-- A duty is listed with no date, and the reason, if it counts from a step that isn't required or
-  over days that its issuer's calendar doesn't cover.
+- A duty is listed with no date, and the reason, if it counts from a step that isn't required on the
+  start date, or over days that its issuer's calendar doesn't cover.
+- The page never says that a duty isn't required, or that its condition can't be met, without saying
+  on which day.
 - A step is finished on the earliest day on which it, or a rule that replaces it, was done, even if
   it's left off. A replacement counts only if it's in force and its own condition is met, and its
   own replacements count in the same way. Deadlines count from that day, with no warning that they

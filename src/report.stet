@@ -247,7 +247,7 @@ fn Page.entry(self, item: Item) -> Entry {
 
   rule = item.rule
   section: Section = match item.status {
-    :ruled_out(questions) => return @left_off(rule, @reasons(questions))
+    :ruled_out(questions) => return @left_off(rule, @reasons(questions, "the start date"))
     :replaced(id) => return @left_off(rule, [@replacement(id)])
     :applies => :to_do
     :awaits(_) => :awaiting
@@ -297,8 +297,9 @@ fn Page.with_source(self, headline: Str, notes: [Text], rule: Rule) -> List<Text
   lines
 }
 
-fn Page.reasons(self, questions: Set<Id>) -> List<Text> {
-  if questions.is_empty() { return ["Its condition can never be met."] }
+// Another day may have other versions and definitions, so this speaks only for one.
+fn Page.reasons(self, questions: Set<Id>, day: Str) -> List<Text> {
+  if questions.is_empty() { return ["Its condition can't be met on {day}."] }
   questions.map(id => "You answered: {@law.questions[id].text} {@job.facts.answers[id].in_words()}")
 }
 
@@ -336,7 +337,7 @@ fn Page.caveat(self, due: Due) -> Text? {
     :on(_, none) | :awaits(_) => none
     :on(_, some(step)) => "This moves unless you do {@title(step)} on its due date."
     :undated(:step_not_required(step)) =>
-      "You don't have to do {@title(step)}, so ask the authority for a date."
+      "{@title(step)} isn't required on the start date, so ask the authority for a date."
     :undated(:outside_calendar(rule)) =>
       "{@law.issuer(rule).name} hasn't listed its holidays for those days."
     :undated(:out_of_range) => "That's outside the years 0 to 9999."

@@ -84,7 +84,8 @@ test "a finished replacement makes a duty overdue, though another was due on the
 test "a date that may move, or is missing, is explained" {
   report = rule("report", from: :step(id("tax")))
   expect page_of([report, rule("tax")]).contains(`moves unless you do "Do tax" on its due date`)
-  expect page_of([report, rule("tax", in_force: expired)]).contains(`don't have to do "Do tax"`)
+  expect page_of([report, rule("tax", in_force: expired)])
+    .contains(`    "Do tax" isn't required on the start date, so ask the authority for a date.`)
   expect page_of([rule("town/tax", plus: :business_days(400))])
     .contains("Town hasn't listed its holidays")
   expect page_of([
@@ -135,7 +136,7 @@ test "a duty that's ruled out gives just the answers that did it" {
         You answered: born? 2011-01-02
         Source: Nation, Act 1 (national/tax)
     [-] Do void
-        Its condition can never be met.
+        Its condition can't be met on the start date.
         Source: Nation, Act 1 (national/void)
 
     No questions are open.
@@ -319,12 +320,15 @@ test "a duty that ends says why, and when it was done" {
     [
       rule("tax", in_force: days(0, 0)),
       rule("tax", asks("nights"), in_force: days(1, 99)),
+      rule("fee", in_force: days(0, 0)),
+      rule("fee", :any([]), in_force: days(1, 99)),
       rule("poster"),
       rule("town/poster", in_force: days(0, 0)),
       Rule { ..rule("town/poster", replaces: ["poster"], in_force: days(1, 99)), title: "Post" },
     ],
     Job { facts: facts(), done: Map.of_pairs([(id("tax"), day(-3))]) },
   )
+  expect page.contains("ENDS  Do fee\n    Its condition can't be met on this day.\n    Source")
   expect page.contains("ENDS  Do poster\n    Replaced by \"Post\" (town/poster).\n    Source")
   expect page.contains("ENDS  Do tax\n    You answered: nights? no\n    Done on Fri 2027-02-26.\n")
 }

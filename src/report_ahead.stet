@@ -145,7 +145,7 @@ fn Page.deadline_notes(self, deadline: LaterDue, change: Change) -> List<Text> {
 fn Page.explanation(self, change: Change) -> List<Text> {
   match change.status {
     none => ["It's no longer in force."]
-    some(:ruled_out(questions)) => @reasons(questions)
+    some(:ruled_out(questions)) => @reasons(questions, "this day")
     some(:replaced(id)) => [@replacement(id)]
     some(:applies) if change.was == :unknown => ["It may have begun sooner."]
     some(:applies) | some(:awaits(_)) => []
