@@ -199,3 +199,19 @@ assert """
     Due 5 days after "Give the worker a pay range statement".
     "Give the worker a pay range statement" isn't required on the start date, so ask the authority for a date.
     Source""" in page, page
+
+# A rule that begins in September is due before its event.
+BEGINS, THAT_DAY = "Wed 2027-09-01  BEGINS", "Due Wed 2027-09-01, on the day it begins."
+rule = LOG | {"in_force": {"from": "2027-09-01"}, "due": {"from": "start", "plus": {"days": -14}}}
+for today in ["2027-08-20", "2027-09-01"]:
+    expect_changes([log(BEGINS, THAT_DAY), SEPTEMBER], "2027-09-30", today=today, rules=[rule])
+expect_changes([log(BEGINS, THAT_DAY, "OVERDUE."), LATE_SEPTEMBER], "2027-09-30", today="2027-09-02", rules=[rule])
+
+rule["due"]["from"] = {"answer": PAYDAY}
+BEFORE_PAYDAY = '14 days before the date that answers "When is the first payday?"'
+for payday, notes in [
+    ("2027-09-10", [THAT_DAY]),
+    ("2027-09-20", [f"Due Mon 2027-09-06, {BEFORE_PAYDAY}."]),
+    (None, [f"Due {BEFORE_PAYDAY}, {OR_LATER}.", NEEDS_PAYDAY]),
+]:
+    expect_changes([log(BEGINS, *notes), SEPTEMBER], "2027-09-30", today="2027-08-20", rules=[rule], answers={PAYDAY: payday})
