@@ -259,6 +259,15 @@ pub fn look_ahead(law: Law, job: Job, through: Date) -> List<Change> {
 
   claim if succeeds { are_by_day(result) }
 
+  // None is due before its own day.
+  claim if succeeds {
+    every change in result {
+      if change.deadline is some(deadline) and deadline.due is :on(date, _) {
+        time.epoch_day(change.day) <= time.epoch_day(date)
+      }
+    }
+  }
+
   // A day is blamed only for a flaw that it has, and that no earlier day has, circles aside.
   claim if fails flawed {
     records = records_on(flawed.day, law.books)

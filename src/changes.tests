@@ -138,8 +138,14 @@ data Versions {
   is_done: Bool,
 }
 
-// "staff" is redefined on one day, and the worker may turn 18 on another.
-data History { rules: [Versions; 4], staff: [Test; 2], redefined: Offset, comes_of_age: Offset? }
+// "staff" is redefined on one day, and the worker may turn 18 or be paid on others.
+data History {
+  rules: [Versions; 4],
+  staff: [Test; 2],
+  redefined: Offset,
+  comes_of_age: Offset?,
+  payday: Offset?,
+}
 
 fn History.books(self) -> List<Rulebook> {
   var rules = List<Rule>()
@@ -169,6 +175,7 @@ fn History.job(self) -> Job {
     job.facts.answers[id("born")] = :date(Date { ..day(offset), year: 2009 })
   }
 
+  if @payday is some(offset) { job.facts.answers[id("payday")] = :date(day(offset)) }
   for at, versions in @rules {
     if versions.is_done { job.done[id("r{at}")] = start }
   }
@@ -244,5 +251,11 @@ test "the last deadline that I was given for a duty is always that day's" (histo
     }
 
     for duty, due in owed_on(today, published, job) { expect given.get(duty) == due }
+  }
+}
+
+test "no change is due before its own day" (history: History) {
+  for change in changes_in(history.books(), history.job(), day(horizon)) {
+    if change.deadline?.due is some(:on(date, _)) { expect change.day <= date }
   }
 }
