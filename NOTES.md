@@ -1,7 +1,9 @@
 # Notes
 
 ## Open questions
-None.
+- Should a change that has no date also say that it isn't due before its own day? It keeps its old
+  words for now, so one that's outside its issuer's calendar can read "Due 5 business days before it
+  begins", with the reason that it has no date.
 
 ## Rules that must always hold
 1. A duty is left off my checklist only when known facts rule it out. Something that I haven't
@@ -31,6 +33,7 @@ None.
     most.
 16. On the days that are looked at, I'm told of every new deadline for an unfinished duty that I may
     owe.
+17. No change is due before its own day.
 
 ## Other rules
 - A rule that only might be replaced stays on the checklist, awaiting an answer.
@@ -98,6 +101,8 @@ None.
   So it is with the title of a step or a replacement that it names.
 - If a step is surely finished by the day of a change, the change's deadline has its date, even
   while open questions decide whether the step was finished sooner still.
+- A deadline that comes out before its change is due on the day of the change, even if the authority
+  is closed then, and reads "on the day it begins". One that has no date still has none.
 - An entry is OVERDUE exactly if it BEGINS, isn't done, and is due before today. A past date on any
   other is noted. An end cancels no deadline, here or on the checklist.
 - If the duty is done, any of its entries says when, has no deadline and needs no answer.

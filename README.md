@@ -85,9 +85,9 @@ Questions that only these entries need are listed last, under QUESTIONS FOR LATE
 inconsistent on any day through DATE, there's no page, and the message names the first such day.
 
 **These deadlines are our reading.** The records don't say how a deadline treats someone who's
-already hired. We count it from its event, or from the day of the change if that's later. A step
-counts from its first finish, judged by that day's rules, and until it's surely finished there's no
-date. A duty's end cancels no deadline.
+already hired. We count it from its event, or from the day of the change if that's later. If it
+comes out before that day, it's due on that day. A step counts from its first finish, judged by that
+day's rules, and until it's surely finished there's no date. A duty's end cancels no deadline.
 
 **So is a NEW DEADLINE.** It's listed when an unfinished duty applies or may apply as it did the day
 before, and its new version counts from another event or by another offset. We work it out as above,
@@ -158,7 +158,7 @@ them, down to a number's digits, and sending the right address are only tested.
 - However the open questions are answered, a duty that BEGINS is owed that day, and one that ENDS
   isn't.
 - A change has a deadline exactly if it's one of those, or it BEGINS or MAY BEGIN and isn't done.
-  Its date, if it has one, follows "our reading" above.
+  Its date, if it has one, follows "our reading" above, and is never before the change's own day.
 - Answering an open question never moves the deadline of a change that stays on the same day. But an
   answer may show that a duty begins on another day, with a sooner or a later deadline.
 - Each change has one entry, with its day, its kind, and the title and source of that day's version

@@ -171,14 +171,14 @@ fn model_unfinished_day(strands: [Strand], at: Int) -> Reckoning {
   Reckoning { day: days.filter_map(each => each.day).min() }
 }
 
-// The deadline if the duty begins on day 0, and not with the job.
+// The deadline if the duty begins on day 0, and not with the job. It's never before that day.
 fn model_later_deadline(strands: [Strand], at: Int) -> Reckoning {
   days = strands[at].days
-  step = strands[at].from else return Reckoning { day: days }
+  step = strands[at].from else return Reckoning { day: max(days, 0) }
   finishes = model_finishes(strands, step).map(each => (max(each.0, 0), each.1))
   first = finishes.filter(each => each.1.is_empty()).map(each => each.0).min()
     else return Reckoning { awaits: finishes.flat_map(each => each.1) }
-  if finishes.all(each => each.0 >= first) { return Reckoning { day: first + days } }
+  if finishes.all(each => each.0 >= first) { return Reckoning { day: max(first + days, 0) } }
   Reckoning { awaits: model_day(strands, step).awaits }
 }
 

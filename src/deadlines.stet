@@ -21,10 +21,11 @@ pub type Due =
 
 pub type Obstacle = step_not_required(Id) | outside_calendar(rule: Id) | out_of_range
 
-// The deadline of a duty that begins after the start date. One that counts from an unfinished step
-// has no date, even if it awaits no question.
+// The deadline of a duty or a version that begins after the start date. One that counts from an
+// unfinished step has no date, even if it awaits no question. One that would come before the
+// beginning is due on that `first_day`.
 pub data LaterDue { from: Basis, due: Due }
-pub type Basis = event | beginning | unfinished_step(Id)
+pub type Basis = event | beginning | first_day | unfinished_step(Id)
 
 pub spec fn Due.day(self) -> Day {
   match self {
@@ -114,7 +115,7 @@ pub fn Timeline.due(self, rule: Rule) -> Due {
 }
 
 // The rule's deadline, for a duty that begins on the day that this job starts. It counts from that
-// day if its event was earlier, and never supposes that a step will be done.
+// day if its event was earlier, is never before it, and never supposes that a step will be done.
 pub fn Timeline.later_due(self, rule: Rule) -> LaterDue {
   proved require @law.rules.has(rule) and identical(@steps, @law.steps)
   claim result.due.day() == later_deadline_of(rule, @law, @job)
@@ -131,11 +132,12 @@ pub fn Timeline.later_due(self, rule: Rule) -> LaterDue {
     if event is :awaits(_) and sure <= begins { is_past = true }
   }
 
-  if is_past {
-    return LaterDue { from: :beginning, due: @count_from(:on(begins, none), rule) }
+  due = @count_from(if is_past { :on(begins, none) } else { event }, rule)
+  if due is :on(date, _) and date < begins {
+    return LaterDue { from: :first_day, due: :on(begins, none) }
   }
 
-  LaterDue { from: :event, due: @count_from(event, rule) }
+  LaterDue { from: if is_past { :beginning } else { :event }, due }
 }
 
 fn Timeline.event_day(self, event: Event) -> Due {

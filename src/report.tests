@@ -393,13 +393,24 @@ const tax = Event.step(id("tax"))
 test "a deadline counts from its event, or from the change if that's later" {
   from_change: List<Text> = ["Due Wed 2027-03-10, 2 days after it begins."]
   expect notes_on(:start) == from_change
-  expect notes_on(:start, :days(-1)) == ["Due Sun 2027-03-07, 1 day before it begins."]
   expect notes_on(tax, done: [("tax", 6)]) == from_change
   expect notes_on(tax, done: [("tax", 7)]) == [`Due Wed 2027-03-10, 2 days after "Pay".`]
   expect notes_on(tax, done: [("tax", 8)]) == [`Due Thu 2027-03-11, 2 days after "Pay".`]
   expect notes_on(payday, answers: [("payday", :date(day(6)))]) == from_change
   expect notes_on(payday, answers: [("payday", :date(day(40)))])
     == [`Due Mon 2027-04-12, 2 days after the date that answers "payday?".`]
+}
+
+test "a deadline that comes out before the change is due on its day, if it has a date at all" {
+  that_day: List<Text> = ["Due Mon 2027-03-08, on the day it begins."]
+  expect notes_on(:start, each(Offset.days(-1), Offset.business_days(-1))) == that_day
+  expect notes_on(tax, :days(-2), done: [("tax", each(6, 8))]) == that_day
+  expect notes_on(tax, :days(-2), done: [("tax", 9)])
+    == [`Due Mon 2027-03-08, 2 days before "Pay".`]
+  expect notes_on(:start, :business_days(-400)) == [
+    "Due 400 business days before it begins.",
+    "Town hasn't listed its holidays for those days.",
+  ]
 }
 
 test "a change's business days are its issuer's, as far as the calendar goes" {

@@ -114,11 +114,8 @@ fn Page.deadline_notes(self, deadline: LaterDue, change: Change) -> List<Text> {
   }
 
   counting: Text = match deadline.from {
-    :beginning => if distance(change.rule.due.plus) is some(words) {
-      "{words} it begins"
-    } else {
-      "on the day it begins"
-    }
+    :beginning if distance(change.rule.due.plus) is some(words) => "{words} it begins"
+    :beginning | :first_day => "on the day it begins"
     :event if deadline.due is not :awaits(_) => @deadline(change.rule.due)
     :event | :unfinished_step(_) =>
       "{@deadline(change.rule.due)}, or counting from the day it begins if that's later"
