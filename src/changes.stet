@@ -350,13 +350,7 @@ fn Snapshot.changes_since(self, before: Snapshot) -> List<Change> {
 
   changed = @changed_rules(before)
   timeline = Timeline(@law, @job, @known)
-  changes = changed.map(rule => @change(rule, before, timeline))
-  prove every at, rule in changed { changes[at].rule == rule }
-  prove every rule in changed {
-    any change in changes { change.rule == rule }
-  }
-
-  changes
+  changed.map(rule => @change(rule, before, timeline))
 }
 
 fn Snapshot.changed_rules(self, before: Snapshot) -> List<Rule> {

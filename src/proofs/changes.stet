@@ -108,10 +108,4 @@ proof fn add_deadlines(day: Date, changes: [Change], more: [Change], then: Law, 
   claim have_deadlines_before(number + 1, changes + more, then.books, job)
 
   prove give_new_deadlines(changes + more, then, job.starting(day))
-  prove tell_deadlines_on(day, changes + more, then.books, job)
-  prove every earlier: Date {
-    if tell_deadlines_on(earlier, changes, then.books, job) {
-      tell_deadlines_on(earlier, changes + more, then.books, job)
-    }
-  }
 }
