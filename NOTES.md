@@ -1,6 +1,9 @@
 # Notes
 
 ## Open questions
+- Should rule 5 name a new version too? It lets a deadline count from the day that a duty begins. A
+  NEW DEADLINE is to be worked out in the same way, so for now the version's first day is taken as
+  that beginning, even if the step was finished before it.
 - Should a change that has no date also say that it isn't due before its own day? It keeps its old
   words for now, so one that's outside its issuer's calendar can read "Due 5 business days before it
   begins", with the reason that it has no date.
@@ -94,8 +97,6 @@
 - A deadline is new if it counts from another event or by another offset, even if its date comes out
   the same. Zero days and zero business days are one offset. A duty that only counts from a step
   with a new deadline has no change of its own.
-- A new deadline is worked out as for a duty that may begin, so for rule 5 the new version's first
-  day is the beginning.
 - Changes are in order of day, and then of id, as its text is written.
 - An entry has the title and source of that day's version, or of the last one if none is in force.
   So it is with the title of a step or a replacement that it names.

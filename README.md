@@ -92,7 +92,8 @@ day's rules, and until it's surely finished there's no date. A duty's end cancel
 **So is a NEW DEADLINE.** It's listed when an unfinished duty applies or may apply as it did the day
 before, and its new version counts from another event or by another offset. We work it out as above,
 and leave the checklist's entry as it is. The records don't say which of the two binds you, so the
-entry tells you to meet the sooner, and is never OVERDUE. A MAY END with such a version does the same.
+entry tells you to meet the sooner, and is never OVERDUE. A MAY END with such a version gets
+that deadline and that advice too.
 
 ## What's proved
 These hold for every run that prints a checklist. It isn't proved that a run can't panic, but one
@@ -155,10 +156,12 @@ them, down to a number's digits, and sending the right address are only tested.
   change is a real one, and they're in order of day, with no duty twice on a day.
 - Whenever a new version counts a duty's deadline from another event or by another offset, and the
   duty isn't done and applies or may apply that day, it has a change that day with that deadline.
+  Zero days and zero business days are the same offset.
 - However the open questions are answered, a duty that BEGINS is owed that day, and one that ENDS
   isn't.
-- A change has a deadline exactly if it's one of those, or it BEGINS or MAY BEGIN and isn't done.
-  Its date, if it has one, follows "our reading" above, and is never before the change's own day.
+- Any other change has a deadline exactly if it BEGINS or MAY BEGIN and isn't done.
+- A change's due date, if it has one, follows "our reading" above, and is never before the
+  change's own day.
 - Answering an open question never moves the deadline of a change that stays on the same day. But an
   answer may show that a duty begins on another day, with a sooner or a later deadline.
 - Each change has one entry, with its day, its kind, and the title and source of that day's version
@@ -208,6 +211,7 @@ and 50 for 10,000. It grows with the cube if definitions build on each other and
 question: about 1 second for a chain of 250, and 8 for 500. So it does for such a chain of
 replacements whose last is done.
 
-Looking ahead judges every rule again on each day when a record begins or ends, or a date that you
-gave has an anniversary. On the demo that takes no noticeable time. If there's such a change on every
-one of 2,000 days, it takes about 8 seconds for 2,000 rules, and 50 for 10,000.
+Listing the changes, with or without `--through`, judges every rule again on each day when a record
+begins or ends, or a date that you gave has an anniversary. On the demo that takes no noticeable
+time. If there's such a change on every one of 2,000 days, it takes about 8 seconds for 2,000 rules,
+and 50 for 10,000.

@@ -19,8 +19,8 @@ const max_days_ahead = 2000
 // Lists an employer's duties for a new job, from the rule services at NATIONAL_URL and LOCAL_URL.
 data Options {
   job: cli.FileOrDash,  // a JSON file with the address, the start date and any answers
-  today: Date?,  // the day to judge overdue duties by, in place of this computer's date
-  through: Date?,  // list the changes up to this day and not today, within 2,000 days of the start
+  today: Date?,         // the day to judge overdue duties by, in place of this computer's date
+  through: Date?,       // the last day to list changes for, at most 2,000 days after the start
 }
 
 Options is cli.Cli {
