@@ -157,9 +157,9 @@ them, down to a number's digits, and sending the right address are only tested.
 - Whenever a new version counts a duty's deadline from another event or by another offset, and the
   duty isn't done and applies or may apply that day, it has a change that day with that deadline.
   Zero days and zero business days are the same offset.
+- Any other change has a deadline exactly if it BEGINS or MAY BEGIN and isn't done.
 - However the open questions are answered, a duty that BEGINS is owed that day, and one that ENDS
   isn't.
-- Any other change has a deadline exactly if it BEGINS or MAY BEGIN and isn't done.
 - A change's due date, if it has one, follows "our reading" above, and is never before the
   change's own day.
 - Answering an open question never moves the deadline of a change that stays on the same day. But an
