@@ -95,6 +95,26 @@ and leave the checklist's entry as it is. The records don't say which of the two
 entry tells you to meet the sooner, and is never OVERDUE. A MAY END with such a version gets
 that deadline and that advice too.
 
+## Limits
+- Near either end of an authority's calendar, a duty may have no date, and then it's never OVERDUE.
+  An entry with no date makes no question urgent.
+- A change that counts from a ruled-out step has no date until that step is finished.
+- A finished replacement stops counting when it lapses, so the duty that it replaced can begin again.
+  A misspelled `replaces` has no effect and gets no warning, so both duties are listed.
+- A rule that's out of force is cited on the checklist by its first published version.
+- Changes stop 2,000 days after the start, and the page doesn't say so.
+
+### How long it takes
+The demo takes no noticeable time. Large rulebooks can be slow in two ways.
+- **Ranking the questions** works out the checklist for each kind of answer to each one. With plain
+  conditions, that takes about 2 seconds for 2,000 rules, and 50 for 10,000. It's slower if each
+  link in a chain of definitions, or of replacements whose last is done, adds an open question:
+  about 1 second for a chain of 250, and 8 for 500.
+- **Listing the changes** judges every rule again on each day when a record begins or ends, or a
+  date that you gave has an anniversary. If that's every one of 2,000 days, it takes about 8 seconds
+  for 2,000 rules, and 50 for 10,000. Those times hold only for plain conditions. It took 14 seconds
+  for 500 rules that each name 200 of 1,000 trade codes, with changes on 250 days.
+
 ## What's proved
 These hold for every run that prints a checklist. It isn't proved that a run can't panic, but one
 that does prints nothing. The proofs begin with the job and the rulebooks as they were read. Reading
@@ -204,14 +224,3 @@ These leave out circles, which are records that depend on themselves. See the ne
 - The page's other words: its first four lines, the names of sections and weekdays, why a duty is left
   off, how a deadline is described, the warnings, which answers an entry says it needs, a
   question's number, and the sentences that give its counts and say how to answer it.
-
-Ranking works out the whole checklist for each kind of answer to each open question. With plain
-conditions, its time grows with the square of the number of rules: about 2 seconds for 2,000 rules,
-and 50 for 10,000. It grows with the cube if definitions build on each other and each adds an open
-question: about 1 second for a chain of 250, and 8 for 500. So it does for such a chain of
-replacements whose last is done.
-
-Listing the changes, with or without `--through`, judges every rule again on each day when a record
-begins or ends, or a date that you gave has an anniversary. On the demo that takes no noticeable
-time. If there's such a change on every one of 2,000 days, it takes about 8 seconds for 2,000 rules,
-and 50 for 10,000.
