@@ -1,38 +1,19 @@
 #!/usr/bin/env python3
 # Runs the built program, $PROGRAM, on the demo's rules with a log that's due 7 days after the food
 # notice. The county's card replaces that notice, and was done on 4 March.
-import copy
-import json
-import os
-import pathlib
-import subprocess
-import sys
+from harness import EARLY, IF_EARLY, LOG, PAYDAY, PERMIT, bakery, demo_books, due, page_of
 
-DEMO = pathlib.Path(__file__).resolve().parent.parent / "demo"
-sys.path.insert(0, str(DEMO))
-import services
-
-NOTICE, CARD, PERMIT = "national/food-notice", "northshire/food-card", "millbrook/permit"
-EARLY = "millbrook/early-shifts"
+NOTICE, CARD = "national/food-notice", "northshire/food-card"
 DUE = '    Due 7 days after "Notify the Food Agency of a food handler".'
 
 
 def log_entry(permit=None, done={}, answers={}):
     """The log's lines, but for its source. `permit` has the fields that differ from a plain one."""
-    books = {book["authority"]: book for book in copy.deepcopy(services.RULEBOOKS)}
-    due = {"from": {"step": NOTICE}, "plus": {"days": 7}}
-    books["national"]["rules"].append({"id": "national/log", "title": "Keep a log", "source": "Act", "due": due})
+    rules = [LOG | due({"step": NOTICE}, days=7)]
     if permit is not None:
-        plain = {"id": PERMIT, "title": "Get a permit", "source": "Bylaw", "due": {"from": "start"}, "replaces": [NOTICE]}
-        books["millbrook"]["rules"].append(plain | permit)
+        rules.append(PERMIT | {"replaces": [NOTICE]} | permit)
 
-    job = json.loads((DEMO / "bakery.json").read_text())
-    job["done"] = {CARD: "2027-03-04"} | done
-    job["answers"] |= answers
-    command = [os.environ["PROGRAM"], "-", "--today", "2027-03-22"]
-    with services.serving(rulebooks=books.values()) as environment:
-        page = subprocess.check_output(command, input=json.dumps(job), env=environment, text=True, timeout=60)
-
+    page = page_of(bakery(answers, done={CARD: "2027-03-04"} | done), "2027-03-22", books=demo_books(*rules))
     lines = page.splitlines()
     first = next(at for at, line in enumerate(lines) if line.endswith("  Keep a log"))
     return lines[first:lines.index("    Source: Republic of Arden, Act (national/log)")]
@@ -48,18 +29,17 @@ expect_overdue("Tue 2027-03-09", log_entry(done={NOTICE: "2027-03-02"}))
 
 # An unfinished permit has no say.
 expect_overdue("Thu 2027-03-11", log_entry({}))
-expect_overdue("Thu 2027-03-11", log_entry({"due": {"from": {"answer": "national/first-payday"}}}))
+expect_overdue("Thu 2027-03-11", log_entry({"due": {"from": {"answer": PAYDAY}}}))
 
 # Nor has one that may not apply, unless it was done before the card.
-unsure = {"when": {"answer": [EARLY, "yes"]}}
-expect_overdue("Thu 2027-03-11", log_entry(unsure))
-expect_overdue("Thu 2027-03-11", log_entry(unsure, {PERMIT: "2027-03-04"}))
+expect_overdue("Thu 2027-03-11", log_entry(IF_EARLY))
+expect_overdue("Thu 2027-03-11", log_entry(IF_EARLY, {PERMIT["id"]: "2027-03-04"}))
 
-earlier = {PERMIT: "2027-03-02"}
-entry = log_entry(unsure, earlier)
+earlier = {PERMIT["id"]: "2027-03-02"}
+entry = log_entry(IF_EARLY, earlier)
 assert entry == ["[ ] (no date)       Keep a log", DUE, "    Needs an answer: Will any shift begin before 6 a.m.?"], entry
-expect_overdue("Tue 2027-03-09", log_entry(unsure, earlier, {EARLY: True}))
-expect_overdue("Thu 2027-03-11", log_entry(unsure, earlier, {EARLY: False}))
+expect_overdue("Tue 2027-03-09", log_entry(IF_EARLY, earlier, {EARLY: True}))
+expect_overdue("Thu 2027-03-11", log_entry(IF_EARLY, earlier, {EARLY: False}))
 
 # The card's own replacement counts.
-expect_overdue("Wed 2027-03-10", log_entry({"replaces": [CARD]}, {PERMIT: "2027-03-03"}))
+expect_overdue("Wed 2027-03-10", log_entry({"replaces": [CARD]}, {PERMIT["id"]: "2027-03-03"}))

@@ -3,21 +3,17 @@
 # chain of deadlines against Python's calendar, the urgent questions, and then 2,000 days of changes.
 # An argument sets the number of rules.
 import datetime
-import json
-import os
-import pathlib
 import random
 import re
-import subprocess
 import sys
 
-sys.path.insert(0, str(pathlib.Path(__file__).resolve().parent.parent / "demo"))
-import services
+from harness import headlines, page_of
 
 RULE_COUNT = int(sys.argv[1]) if len(sys.argv) > 1 else 2000
 QUESTION_COUNT = RULE_COUNT // 10
 WEEKDAYS = ["monday", "tuesday", "wednesday", "thursday", "friday", "saturday", "sunday"]
 START = datetime.date(2027, 3, 1)
+JOB = {"address": "Here", "start_date": str(START)}
 random.seed(1)
 
 
@@ -57,12 +53,10 @@ for number in range(RULE_COUNT // 2):
     event, day = {"step": link}, add_business_days(book["calendar"], day, count)
     expected += [f"[ ] {day:%a %F}  {link}", f"[?] {day:%a %F}  {extra}"]
 
-with services.serving({"Here": areas}, books) as environment:
-    job = json.dumps({"address": "Here", "start_date": str(START)})
-    page = subprocess.check_output([os.environ["PROGRAM"], "-"], input=job, env=environment, text=True, timeout=120)
-    last_page = subprocess.check_output([os.environ["PROGRAM"], "-", "--today", "9999-12-31"], input=job, env=environment, text=True, timeout=120)
+page = page_of(JOB, books=books, addresses={"Here": areas}, timeout=120)
+last_page = page_of(JOB, "9999-12-31", books=books, addresses={"Here": areas}, timeout=120)
 
-assert sorted(line for line in page.splitlines() if line.startswith("[")) == sorted(expected)
+assert sorted(headlines(page)) == sorted(expected)
 assert page.count("Settles 5 of the 5 items") == QUESTION_COUNT
 
 # On the last day there is, every question is urgent for the first entry that needs it. They tie in
@@ -85,9 +79,7 @@ for number in range(RULE_COUNT):
     expected.append((last + datetime.timedelta(1), name, "ENDS", "It's no longer in force."))
 
 through = START + datetime.timedelta(2000)
-with services.serving({"Here": []}, [book]) as environment:
-    command = [os.environ["PROGRAM"], "-", "--today", str(START), "--through", str(through)]
-    page = subprocess.check_output(command, input=job, env=environment, text=True, timeout=120)
+page = page_of(JOB, START, through, books=[book], addresses={"Here": []}, timeout=120)
 
 entries = [f"{day:%a %F}  {turn}  {name}\n    {note}\n    Source: national, Act ({name})\n" for day, name, turn, note in sorted(expected) if day <= through]
 assert page.endswith(f"\nCHANGES AHEAD ({len(entries)})\n{''.join(entries)}")

@@ -1,18 +1,10 @@
 #!/usr/bin/env python3
 # Runs the built program, $PROGRAM, on the demo's rules and bakery job. Each case gives the whole
 # numbered list of questions, with the line of each one that's urgent.
-import json
-import os
-import pathlib
 import re
-import subprocess
-import sys
 
-DEMO = pathlib.Path(__file__).resolve().parent.parent / "demo"
-sys.path.insert(0, str(DEMO))
-import services
+from harness import BAKERY, bakery, page_of
 
-BAKERY = json.loads((DEMO / "bakery.json").read_text())
 HEADING = "\nQUESTIONS, MOST USEFUL FIRST\n"
 
 DIRECTS = "Will you decide how and when the work is done?"
@@ -29,12 +21,8 @@ LICENCE = '\n    Urgent: "Check the worker\'s driving licence" may be due Mon 20
 PENSION = '\n    Urgent: "Enrol the worker in a pension" may be due Wed 2027-03-31.'
 
 
-def expect_questions(expected, today, *options, answers={}, **changes):
-    job = BAKERY | {"answers": BAKERY["answers"] | answers} | changes
-    command = [os.environ["PROGRAM"], "-", "--today", today, *options]
-    with services.serving() as environment:
-        page = subprocess.check_output(command, input=json.dumps(job), env=environment, text=True, timeout=60)
-
+def expect_questions(expected, today, through=None, **job):
+    page = page_of(bakery(**job), today, through)
     section = page.split(HEADING)[1].split("\nCHANGES AHEAD")[0]
     listed = re.sub(r"    (Settles|Needs other answers) .*\n    Answer .*\n", "", section)
     assert listed == "".join(f"{number}.  {lines}\n" for number, lines in enumerate(expected, 1)), page
@@ -73,7 +61,7 @@ expect_questions([DIRECTS, *rest], "2027-02-17", answers=nothing, done={"nationa
 
 # A change ahead that's due in 3 days makes nothing urgent.
 short = no_early_shifts | {"national/weekly-hours": 15}
-page = expect_questions([PAYDAY], "2027-07-28", "--through", "2027-07-01", answers=short, start_date="2027-06-28")
+page = expect_questions([PAYDAY], "2027-07-28", through="2027-07-01", answers=short, start_date="2027-06-28")
 assert page.endswith(f"""
 CHANGES AHEAD (1)
 Thu 2027-07-01  MAY BEGIN  Enrol the worker in a pension
