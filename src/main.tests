@@ -34,25 +34,27 @@ fn book_json(book: Rulebook) -> Text {
   json.encode_deep(book) catch _ { panic("these conditions are shallow") }
 }
 
+fn usual_response(request: PeerRequest, rulebooks: [Rulebook]) -> FakeResponse {
+  authority: Text = match request.route {
+    ["GET", "rulebook"] if request.peer == "national" => "national"
+    ["GET", "areas", area, "rulebook"] if request.peer == "local" => area
+    ["GET", "areas"] if request.peer == "local" and request.query.get("address") == address => {
+      return FakeResponse { body: `{"areas": ["ward", "market", "ward"]}` }
+    }
+    else => return FakeResponse { status: 404 }
+  }
+
+  expect request.query.is_empty() and request.body.is_empty()  // The answers are never sent.
+
+  book = rulebooks.first_where(each => each.authority == authority)
+    else return FakeResponse { status: 404 }
+  FakeResponse { body: book_json(book) }
+}
+
 shared type Government { books: List<Rulebook> }
 
 Government is Peers {
-  fn respond(edit self, request: PeerRequest) -> FakeResponse {
-    authority: Text = match request.route {
-      ["GET", "rulebook"] if request.peer == "national" => "national"
-      ["GET", "areas", area, "rulebook"] if request.peer == "local" => area
-      ["GET", "areas"] if request.peer == "local" and request.query.get("address") == address => {
-        return FakeResponse { body: `{"areas": ["ward", "market", "ward"]}` }
-      }
-      else => return FakeResponse { status: 404 }
-    }
-
-    expect request.query.is_empty() and request.body.is_empty()  // The answers are never sent.
-
-    book = @books.first_where(each => each.authority == authority)
-      else return FakeResponse { status: 404 }
-    FakeResponse { body: book_json(book) }
-  }
+  fn respond(edit self, request: PeerRequest) -> FakeResponse { usual_response(request, @books) }
 }
 
 with Peers = Government { books: published() }
@@ -169,6 +171,38 @@ test "a service that keeps failing is tried three times" {
     since = checkpoint()
     expect_refusal(run_command("job"), 3, "can't get the national rules")
     expect since.outgoing_calls("GET /rulebook").size == 3
+  })
+}
+
+// The national service answers its first call with a 429, and asks for this wait.
+shared type BusyGovernment { wait_seconds: Int, national_calls: List<Moment> = [] }
+
+BusyGovernment is Peers {
+  fn respond(edit self, request: PeerRequest) -> FakeResponse {
+    if request.peer == "national" {
+      @national_calls.push(request.at)
+      if @national_calls.size == 1 {
+        return FakeResponse { status: 429, headers: [("retry-after", "{@wait_seconds}")] }
+      }
+    }
+
+    usual_response(request, published())
+  }
+}
+
+test "a short Retry-After is waited for" with Peers = BusyGovernment { wait_seconds: 2 } {
+  with_services(() => {
+    expect run_command("job") == CommandResult { stdout: checklist }
+    calls = Peers.national_calls
+    expect calls.size == 2 and calls[1] - calls[0] >= 2s
+  })
+}
+
+test "a long Retry-After ends the run at once" with Peers = BusyGovernment { wait_seconds: 60 } {
+  with_services(() => {
+    began = Clock.now()
+    expect_refusal(run_command("job"), 3, "can't get the national rules")
+    expect Peers.national_calls.size == 1 and Clock.now() - began < 1s
   })
 }
 
@@ -303,6 +337,15 @@ test "mistakes in the job are explained" {
       1,
       "national/hours must be a number from 0 to 168, to 2 decimals",
     )
+  })
+}
+
+test "a job that isn't JSON is refused at its first wrong byte, before any request" {
+  with_services(() => {
+    since = checkpoint()
+    result = run_command("-", input: `{"address": "x" "start_date": "2027-03-01"}`)
+    expect_refusal(result, 1, "at byte 16")
+    expect since.outgoing_calls("GET /").is_empty()
   })
 }
 

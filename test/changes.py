@@ -38,6 +38,7 @@ youth = entries_for("Get a permit for a minor's early shifts", "Town of Millbroo
 card = entries_for("Apply for a county food handler's card", "Northshire County, Health Code 7.2 (northshire/food-card)")
 permit = entries_for("Get a permit", "Town of Millbrook, Bylaw (millbrook/permit)")
 log = entries_for("Keep a log", "Republic of Arden, Act (national/log)")
+register = entries_for("Register as an employer", "Republic of Arden, Payroll Act s. 4 (national/register)")
 report = entries_for("File a report", "Republic of Arden, Act (national/wage-report)")
 
 SOONER = "The records don't say which deadline binds you, so meet the sooner."
@@ -109,6 +110,20 @@ def test_a_permit_replaces_the_card_during_may():
         card("Tue 2027-06-01  BEGINS", card_due),
     ], "2027-06-30", job=bakery({EARLY: True}), rules=rules)
     expect_changes([], "2027-06-30", job=bakery({EARLY: False}), rules=rules)
+
+
+def test_a_finished_replacement_lapses():
+    rules = [PERMIT | {"in_force": {"through": "2027-03-31"}, "replaces": [REGISTER]}]
+    checklist = expect_changes([
+        permit("Thu 2027-04-01  ENDS", "It's no longer in force.", "Done on Sat 2027-02-20."),
+        register("Thu 2027-04-01  BEGINS", "Due Thu 2027-04-01, on the day it begins.", "OVERDUE."),
+    ], today="2027-04-02", job=bakery(done={PERMIT["id"]: "2027-02-20"}), rules=rules)
+    assert '[-] Register as an employer\n    Replaced by "Get a permit" (millbrook/permit).\n' in checklist, checklist
+    assert """
+[ ] Mon 2027-03-08  Open a wage tax account
+    Due 10 business days after "Register as an employer".
+    OVERDUE.
+""" in checklist, checklist
 
 
 # ## When they're due
@@ -200,6 +215,31 @@ def test_a_new_version_is_due_sooner_and_has_another_condition():
     ], "2027-03-31", "2027-03-05", bakery({HOURS: 25}), log_versions(first, IF_EARLY))
 
 
+def test_a_new_version_settles_that_a_duty_applies():
+    rules = log_versions(IF_EARLY | due("start", days=90), due("start", days=2))
+    expect_changes([
+        log("Wed 2027-03-10  BEGINS", "Due Fri 2027-03-12, 2 days after it begins.", "OVERDUE.", "It may have begun sooner."),
+    ], today="2027-03-13", rules=rules)
+
+
+def test_a_new_version_counts_from_a_step():
+    rules = log_versions(due("start", days=90), due({"step": REGISTER}, days=7))
+    for done, notes in [
+        ({}, UNTIL_REGISTERED),
+        ({REGISTER: "2027-02-12"}, ["Due Wed 2027-03-17, 7 days after it begins."]),
+        ({REGISTER: "2027-03-12"}, ['Due Fri 2027-03-19, 7 days after "Register as an employer".']),
+    ]:
+        expect_changes([log("Wed 2027-03-10  NEW DEADLINE", *notes, SOONER)], today="2027-03-15", job=bakery(done=done), rules=rules)
+
+
+def test_a_deadline_is_new_on_the_same_date_and_changes_no_other_duty():
+    after_log = {"id": "national/copy", "title": "File a copy", "source": "Act"} | due({"step": LOG["id"]}, days=5)
+    checklist = expect_changes([
+        log("Wed 2027-03-10  NEW DEADLINE", "Due Wed 2027-03-31, 21 days after it begins.", SOONER),
+    ], today="2027-03-15", rules=log_versions(due("start", days=30), due("start", days=21)) + [after_log])
+    assert "[ ] Wed 2027-03-31  Keep a log\n" in checklist and "[ ] Mon 2027-04-05  File a copy\n" in checklist, checklist
+
+
 # ## Which days are looked at
 
 def test_the_range_of_the_option():
@@ -244,6 +284,16 @@ def test_an_overlap_matters_once_its_day_is_looked_at():
     for today, through in [(JUNE, "2027-11-01"), (JUNE, "2027-12-31"), ("2027-11-01", None)]:
         expect_refusal(run(bakery(), today, through, books), 4, "2027-11-01", "northshire/pay-statement")
     assert page_of(bakery(), "2027-11-01", "2027-03-01", books).endswith(f"\n{AHEAD} (0)\n")
+
+
+def test_a_mistake_in_the_job_comes_after_the_start_dates_flaws_and_before_later_ones():
+    job = bakery({"national/trade": "bakry"})
+    expect_refusal(run(job, "2027-11-01", books=demo_books(*OVERLAP)), 1, "national/trade")
+
+    books = demo_books(demo_rule(REGISTER), demo_rule(REGISTER))
+    expect_refusal(run(job, "2027-11-01", books=books), 4)
+    expect_refusal(run(job, "2027-03-02", books=books), 4, "a mistake on 2027-03-01:")
+    expect_refusal(run(job, "2027-03-01", books=books), 4, "a mistake:")
 
 
 for name, test in list(globals().items()):
