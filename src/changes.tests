@@ -1,21 +1,15 @@
 import ./calendar { Period }
 import ./checklist { assemble }
 import ./conditions { Condition, Definition, always }
-import ./helpers { asks, books, date, day, days, facts, id, rule, start }
+import ./helpers { adult, asks, books, date, day, days, id, job_with, payday, rule, start }
 import ./questions { Answer }
-
-const adult = Condition.answer(id("born"), :years_ago_at_least(18))
 
 fn changes_in(published: [Rulebook], job: Job, through: Date) -> List<Change> {
   look_ahead(Law.on(job.facts.start, published), job, through)
 }
 
 // Each change as its day, its id, and how the duty stood before and after.
-fn turns(
-  published: [Rulebook],
-  job: Job = Job { facts: facts() },
-  through: Date = day(30),
-) -> List<Text> {
+fn turns(published: [Rulebook], job: Job = job_with(), through: Date = day(30)) -> List<Text> {
   changes_in(published, job, through)
     .map(change => "{change.day} {change.rule.id} {change.was.name} {standing(change.status).name}")
 }
@@ -51,7 +45,7 @@ test "zero business days aren't a new deadline after zero days, but one is after
 }
 
 test "a worker who was born on 29 February comes of age on 1 March" {
-  job = Job { facts: facts([("born", :date(date("2012-02-29")))]) }
+  job = job_with([("born", :date(date("2012-02-29")))])
   expect turns(books([rule("pension", adult)]), job, day(2000))
     == ["2030-03-01 national/pension no yes"]
 }
@@ -64,19 +58,19 @@ test "a day's changes are in the order of their ids as they're written" {
     rules: [rule("town-hall/c", in_force: days(1, 99))],
   })
 
-  expect changes_in(published, Job { facts: facts() }, day(1)).map(change => change.rule.id)
+  expect changes_in(published, job_with(), day(1)).map(change => change.rule.id)
     == [id("z"), id("town-hall/c"), id("town/b")]
 }
 
 test "the last day that there is can be looked at" {
   last = date("9999-12-31")
-  job = Job { facts: facts() }.starting(date("9999-12-30"))
+  job = job_with().starting(date("9999-12-30"))
   expect turns(books([rule("tax", in_force: Period { from: last })]), job, last)
     == ["9999-12-31 national/tax no yes"]
 }
 
 test "the first flawed day is named, though the flaw passes and changes no duty" {
-  job = Job { facts: facts() }
+  job = job_with()
   unused = Definition { id: id("staff"), means: always }
   published = each(
     books([rule("tax"), rule("tax", in_force: days(5, 6))]),
@@ -116,7 +110,7 @@ type Timing = at_start | next_day | next_business_day | day_before | payday | da
 
 fn Timing.deadline(self) -> Deadline {
   Deadline {
-    from: if self is :payday | :day_before_payday { :answer(id("payday")) } else { :start },
+    from: if self is :payday | :day_before_payday { payday } else { :start },
     plus: match self {
       :at_start | :payday => :days(0)
       :next_day => :days(1)
@@ -170,7 +164,7 @@ fn History.books(self) -> List<Rulebook> {
 }
 
 fn History.job(self) -> Job {
-  var job = Job { facts: facts() }
+  var job = job_with()
   if @comes_of_age is some(offset) {
     job.facts.answers[id("born")] = :date(Date { ..day(offset), year: 2009 })
   }

@@ -1,19 +1,21 @@
 import ./calendar { Period }
 import ./conditions { Condition, Truth }
 import ./flaws { Flaw }
-import ./helpers { asks, books, day, expired, facts, id, id_set, rule, start }
+import ./helpers {
+  adult, asks, books, day, expired, id, id_set, job_with, long_hours, payday, rule, start,
+}
 import ./records { Event }
 import ./samples { Sketches, answer_groups, job_of, law_of }
 
 test "an item waits for its condition and its date, unless it's done or left off" {
-  payday = rule("tax", asks("drives"), from: :answer(id("payday")))
+  unsure = rule("tax", asks("drives"), from: payday)
   rules = [
-    payday,
-    Rule { ..payday, id: id("done") },
-    Rule { ..payday, id: id("off"), when: asks("nights") },
+    unsure,
+    Rule { ..unsure, id: id("done") },
+    Rule { ..unsure, id: id("off"), when: asks("nights") },
   ]
   law = Law.on(start, books(rules))
-  job = Job { facts: facts(), done: Map.of_pairs([(id("done"), start)]) }
+  job = job_with(done: [("done", start)])
   expect assemble(law, job).map(item => item.open_questions())
     == [id_set(["drives", "payday"]), id_set([]), id_set([])]
 }
@@ -72,9 +74,9 @@ data Strand {
 // Each place has its own open question.
 const unknowns: List<(Text, Condition)> = [
   ("drives", asks("drives")),
-  ("hours", :answer(id("hours"), :at_least(20))),
+  ("hours", long_hours),
   ("trade", :answer(id("trade"), :one_of(["cafe"]))),
-  ("born", :answer(id("born"), :years_ago_at_least(18))),
+  ("born", adult),
 ]
 
 fn question_at(at: Int) -> Id { id(unknowns[at].0) }
@@ -205,7 +207,7 @@ fn expect_true_warnings(law: Law, job: Job) {
 }
 
 fn expect_model_dates(strands: [Strand]) {
-  var rules = List<Rule>(), job = Job { facts: facts() }, has_circle = false
+  var rules = List<Rule>(), job = job_with(), has_circle = false
   for at, strand in strands {
     rules.push(strand.rule(at))
     if strand.done is some(done) { job.done[id(step_name(at))] = day(done) }

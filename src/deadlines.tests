@@ -1,17 +1,13 @@
-import ./helpers { asks, books, date, expired, facts, id, id_set, rule, start }
+import ./helpers { asks, books, date, expired, id, id_set, job_with, payday, rule, start }
 
 // The deadline of the first rule.
-fn due_among(rules: [Rule], job: Job = Job { facts: facts() }) -> Due {
+fn due_among(rules: [Rule], job: Job = job_with()) -> Due {
   law = Law.on(start, books(rules))
   Timeline(law, job, Knowledge(job.facts, law.definitions)).due(rules[0])
 }
 
 fn firm(day: Str) -> Due { :on(date(day), none) }
 fn assuming(step: Str, day: Str) -> Due { :on(date(day), id(step)) }
-
-fn with_done(step: Str, day: Str) -> Job {
-  Job { facts: facts(), done: Map.of_pairs([(id(step), date(day))]) }
-}
 
 const report = rule("report", from: :step(id("register")), plus: :days(10))
 
@@ -36,14 +32,14 @@ test "each link of a chain uses its own issuer's calendar" {
 
 test "a deadline counts from the day that a step was really done" {
   rules = [report, rule("register", asks("drives"))]
-  expect due_among(rules, with_done("register", "2027-02-01")) == firm("2027-02-11")
-  expect due_among(rules, with_done("register", "2027-03-15")) == firm("2027-03-25")
+  expect due_among(rules, job_with(done: [("register", date("2027-02-01"))])) == firm("2027-02-11")
+  expect due_among(rules, job_with(done: [("register", date("2027-03-15"))])) == firm("2027-03-25")
 }
 
 test "a deadline may count from an answer" {
-  payslip = rule("payslip", from: :answer(id("payday")), plus: :days(-1))
+  payslip = rule("payslip", from: payday, plus: :days(-1))
   expect due_among([payslip]) == :awaits(id_set(["payday"]))
-  expect due_among([payslip], Job { facts: facts([("payday", :date(date("2027-03-31")))]) })
+  expect due_among([payslip], job_with([("payday", :date(date("2027-03-31")))]))
     == firm("2027-03-30")
   expect due_among([rule("file", from: :step(id("payslip"))), payslip])
     == :awaits(id_set(["payday"]))
@@ -61,7 +57,8 @@ test "a deadline follows its step's replacement" {
     each(rule("register"), rule("register", asks("nights")), rule("register", in_force: expired))
   rules = [report, register, rule("town/enrol", plus: :days(3), replaces: ["register"])]
   expect due_among(rules) == assuming("town/enrol", "2027-03-14")
-  expect due_among(rules, with_done("town/enrol", "2027-02-01")) == firm("2027-02-11")
+  expect due_among(rules, job_with(done: [("town/enrol", date("2027-02-01"))]))
+    == firm("2027-02-11")
 
   latest = rule("town/online", plus: :days(4), replaces: ["town/enrol"])
   expect due_among([rules[0], rules[1], rules[2], latest]) == assuming("town/online", "2027-03-15")
@@ -86,7 +83,7 @@ test "of several replacements, the earliest counts" {
 test "a date waits for all that any replacement waits for" {
   dated = rule("town/dated", replaces: ["register"])
   unsure = rule("town/unsure", asks("drives"), replaces: ["register"])
-  paid = rule("town/paid", from: :answer(id("payday")), replaces: ["register"])
+  paid = rule("town/paid", from: payday, replaces: ["register"])
   expect due_among([report, rule("register"), dated, unsure, paid])
     == :awaits(id_set(["drives", "payday"]))
 }

@@ -3,6 +3,7 @@ import time { Date }
 import ./calendar { Calendar, Period }
 import ./conditions { Condition, Definition, Facts, always }
 import ./ids { Id }
+import ./job { Job }
 import ./questions { Answer, Kind, Question, Range }
 import ./records { Deadline, Event, Offset, Rule, Rulebook }
 
@@ -24,6 +25,10 @@ pub fn day(offset: Int) -> Date { start.plus_days(offset) else panic("that's nea
 pub fn days(first: Int, last: Int) -> Period { Period { from: day(first), through: day(last) } }
 
 pub fn asks(name: Str) -> Condition { :answer(id(name), :yes) }
+
+pub const adult = Condition.answer(id("born"), :years_ago_at_least(18))
+pub const long_hours = Condition.answer(id("hours"), :at_least(20))
+pub const payday = Event.answer(id("payday"))
 
 pub fn rule(
   name: Str,
@@ -94,4 +99,9 @@ pub fn facts(more: [(Str, Answer)] = []) -> Facts {
     Map.of_pairs([(id("food"), Answer.yes_no(true)), (id("nights"), Answer.yes_no(false))])
   for (name, answer) in more { answers[id(name)] = answer }
   Facts { start, answers }
+}
+
+// A job with those facts, and with each of these steps done on its day.
+pub fn job_with(answers: [(Str, Answer)] = [], done: [(Str, Date)] = []) -> Job {
+  Job { facts: facts(answers), done: Map.of(done, ((name, when)) => (id(name), when)) }
 }

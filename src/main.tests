@@ -5,7 +5,7 @@ import server/scenarios {
   set_peer, set_peer_behavior, start_command, wait,
 }
 import ./calendar { Period }
-import ./helpers { asks, books, day, days, id, rule }
+import ./helpers { asks, books, day, days, id, payday, rule }
 import ./ids { Name }
 import ./records { Rulebook }
 
@@ -504,7 +504,7 @@ test "without the option, I'm told what --through today would tell me, up to the
   body = book_json(
     books([
       rule("register", in_force: days(first, first)),
-      rule("register", asks("drives"), :answer(id("payday")), in_force: days(second, second)),
+      rule("register", asks("drives"), payday, in_force: days(second, second)),
     ])[0]
   )
   with_services(() => {

@@ -1,9 +1,9 @@
-import ./helpers { asks, books, facts, id, rule, start }
+import ./helpers { adult, asks, books, id, job_with, payday, rule, start }
 import ./records { Rule }
 import ./samples { Sketches, answer_groups, job_of, law_of }
 
 fn ranking_of(rules: [Rule]) -> Text {
-  rank_questions(Law.on(start, books(rules)), Job { facts: facts() })
+  rank_questions(Law.on(start, books(rules)), job_with())
     .map(open => "{open.question.id.name} {open.fewest}-{open.most} of {open.waiting}")
     .join(", ")
 }
@@ -13,9 +13,9 @@ fn hours(criterion: Criterion) -> Condition { :answer(id("hours"), criterion) }
 test "settling one item beats being mentioned by two" {
   both = Condition.all([asks("drives"), hours(:at_least(20))])
   expect ranking_of([
-    rule("a", both, from: :answer(id("payday"))),
-    rule("b", asks("drives"), from: :answer(id("payday"))),
-    rule("c", :answer(id("born"), :years_ago_at_least(18))),
+    rule("a", both, from: payday),
+    rule("b", asks("drives"), from: payday),
+    rule("c", adult),
   ]) == "drives 0-2 of 2, born 1-1 of 1, hours 0-1 of 1, payday 0-0 of 2"
 }
 

@@ -1,14 +1,14 @@
 import ./changes { look_ahead }
 import ./conditions { Condition, Definition }
-import ./helpers { asks, books, date, day, days, expired, facts, id, rule, start }
+import ./helpers {
+  adult, asks, books, date, day, days, expired, id, job_with, long_hours, payday, rule, start,
+}
 import ./questions { Answer }
 import ./ranking { rank_questions }
 import ./records { Event }
 import ./samples { Sketches, job_of, law_of }
 
-const payday = Event.answer(id("payday"))
-
-fn page_of(rules: [Rule], job: Job = Job { facts: facts() }) -> Text {
+fn page_of(rules: [Rule], job: Job = job_with()) -> Text {
   render("1 Mill Lane", Law.on(start, books(rules)), job, today: start)
 }
 
@@ -21,14 +21,14 @@ test "items are grouped, and in order of date with the undated ones last" {
     [
       rule("lapsed", in_force: expired),
       rule("nights", asks("nights")),
-      rule("paid", from: :answer(id("payday"))),
+      rule("paid", from: payday),
       rule("licence", asks("drives")),
       rule("late", plus: :days(1)),
       rule("finished"),
       rule("poster"),
       rule("town/poster", replaces: ["poster"]),
     ],
-    Job { facts: facts(), done: Map.of_pairs([(id("finished"), date("2027-02-01"))]) },
+    job_with(done: [("finished", date("2027-02-01"))]),
   )
   expect headlines(page) == """
     [ ] Mon 2027-03-01  Do town/poster
@@ -68,10 +68,7 @@ test "a finished replacement makes a duty overdue, though another was due on the
       rule("town/enrol", plus: :days(-9), replaces: ["register"]),
       rule("town/licence", plus: :days(-9), replaces: ["register"]),
     ],
-    Job {
-      facts: facts(),
-      done: Map.of_pairs([(id(each("town/enrol", "town/licence")), date("2027-02-20"))]),
-    },
+    job_with(done: [(each("town/enrol", "town/licence"), date("2027-02-20"))]),
   )
   expect page.contains("""
     [ ] Mon 2027-02-22  Do report
@@ -109,19 +106,16 @@ test "a deadline is put into words" {
 }
 
 test "a duty that's ruled out gives just the answers that did it" {
-  job = Job {
-    facts: facts([
-      ("hours", :number(7.5)),
-      ("trade", :choice("cafe")),
-      ("born", :date(date("2011-01-02"))),
-    ]),
-  }
-
+  job = job_with([
+    ("hours", :number(7.5)),
+    ("trade", :choice("cafe")),
+    ("born", :date(date("2011-01-02"))),
+  ])
   unmet = Condition.any([
     :negation(asks("food")),
-    :answer(id("hours"), :at_least(20)),
+    long_hours,
     :answer(id("trade"), :one_of(["office"])),
-    :answer(id("born"), :years_ago_at_least(18)),
+    adult,
   ])
   page = page_of(
     [rule("tax", :all([asks("drives"), :negation(asks("nights")), unmet])), rule("void", :any([]))],
@@ -145,11 +139,7 @@ test "a duty that's ruled out gives just the answers that did it" {
 
 test "an item lists each answer that it needs, and each question says what it settles" {
   office = Condition.answer(id("trade"), :one_of(["office"]))
-  page = page_of([
-    rule("a", office, from: :answer(id("payday"))),
-    rule("b", office),
-    rule("c", :answer(id("hours"), :at_least(20))),
-  ])
+  page = page_of([rule("a", office, from: payday), rule("b", office), rule("c", long_hours)])
   expect page.contains("    Needs an answer: trade?\n    Needs an answer: payday?\n    Source")
   expect page.ends_with("""
     QUESTIONS, MOST USEFUL FIRST
@@ -185,18 +175,15 @@ test "every rule is on the page once, with its source" (sketches: Sketches, pick
 }
 
 test "future dates are pointed out in published order, whichever record asks for their age" {
-  (born, paid) = (
-    Condition.answer(id("born"), :years_ago_at_least(18)),
-    Condition.answer(id("payday"), :years_ago_at_least(1)),
-  )
+  paid = Condition.answer(id("payday"), :years_ago_at_least(1))
   in_force = each(expired, days(0, 0), days(9, 9))
-  nested = Condition.all([asks("nights"), :negation(:any([paid, born]))])
+  nested = Condition.all([asks("nights"), :negation(:any([paid, adult]))])
   published = each(
-    books([rule("a", paid, in_force: in_force), rule("town/b", born)]),
+    books([rule("a", paid, in_force: in_force), rule("town/b", adult)]),
     books([rule("town/a", nested, in_force: in_force)]),
     books([], [Definition { id: id("town/unused"), in_force, means: nested }]),
   )
-  job = Job { facts: facts([("payday", :date(day(2))), ("born", :date(day(1)))]) }
+  job = job_with([("payday", :date(day(2))), ("born", :date(day(1)))])
   expect render("1 Mill Lane", Law.on(start, published), job, day(9)).contains("""
     Rules from: Nation; Town
     Check this: born? 2027-03-02 is after the start date.
@@ -209,10 +196,10 @@ test "future dates are pointed out in published order, whichever record asks for
 test "a future date isn't pointed out unless its age is asked" {
   page = page_of(
     [
-      rule("a", :answer(id("born"), :years_ago_at_least(18)), payday),
+      rule("a", adult, payday),
       rule("b", :all([asks("payday"), :term(id("gone"))]), in_force: expired),
     ],
-    Job { facts: facts([("payday", :date(day(30))), ("born", :date(start))]) },
+    job_with([("payday", :date(day(30))), ("born", :date(start))]),
   )
   expect not page.contains("Check this")
 }
@@ -279,7 +266,7 @@ test "the urgent questions and their order follow from the page's entries" (
 
 // ## Changes ahead
 
-fn changes_of(rules: [Rule], job: Job = Job { facts: facts() }, today: Date = start) -> Text {
+fn changes_of(rules: [Rule], job: Job = job_with(), today: Date = start) -> Text {
   law = Law.on(start, books(rules))
   render_changes(:ahead, look_ahead(law, job, day(30)), law, job, today)
 }
@@ -326,7 +313,7 @@ test "a duty that ends says why, and when it was done" {
       rule("town/poster", in_force: days(0, 0)),
       Rule { ..rule("town/poster", replaces: ["poster"], in_force: days(1, 99)), title: "Post" },
     ],
-    Job { facts: facts(), done: Map.of_pairs([(id("tax"), day(-3))]) },
+    job_with(done: [("tax", day(-3))]),
   )
   expect page.contains("ENDS  Do fee\n    Its condition can't be met on this day.\n    Source")
   expect page.contains("ENDS  Do poster\n    Replaced by \"Post\" (town/poster).\n    Source")
@@ -335,7 +322,6 @@ test "a duty that ends says why, and when it was done" {
 
 // Here "tax" is left off in each way that can pass, and two duties count from it in a chain.
 test "all that the checklist holds against a duty that begins later is about the start date" {
-  adult = Condition.answer(id("born"), :years_ago_at_least(18))
   later = rule("tax", in_force: days(1, 99))
   versions: List<Rule> = each(
     [later],
@@ -351,7 +337,7 @@ test "all that the checklist holds against a duty that begins later is about the
   ]
   chain: List<Rule> = [rule("a", from: tax), rule("b", from: :step(id("a")))]
   law = Law.on(start, books(versions + chain, definitions))
-  job = Job { facts: facts([("born", :date(date("2009-03-02")))]) }
+  job = job_with([("born", :date(date("2009-03-02")))])
   expect look_ahead(law, job, day(1))
     .any(change => change.rule.id == id("tax") and change.turn() == :begins)
 
@@ -382,7 +368,7 @@ fn notes_on(
     Rule { ..rule("tax", in_force: days(4, 99)), title: "Pay" },
     rule("levy", asks("drives"), replaces: ["tax"], in_force: days(7, 99)),
   ]
-  job = Job { facts: facts(answers), done: Map.of(done, ((name, at)) => (id(name), day(at))) }
+  job = job_with(answers, done.map(((name, at)) => (name, day(at))))
   (_, some(entry)) = changes_of(rules, job).cut_text("Mon 2027-03-08  BEGINS  Do town/log\n")
     else panic("the log begins")
   entry.cut_text("    Source").0.lines().map(line => "{line.trim()}")
@@ -446,8 +432,7 @@ test "a change is overdue once its date has passed, even after the duty ends, un
   expect page.contains("Do tax\n    Due Tue 2027-03-02, on the day it begins.\n    OVERDUE.\n")
   expect page.count("OVERDUE") == 1 and page.count("This date has passed.") == 1
 
-  done = Map.of_pairs([(id("tax"), day(5)), (id("fee"), day(5))])
-  finished = changes_of(rules, Job { facts: facts(), done }, day(9))
+  finished = changes_of(rules, job_with(done: [("tax", day(5)), ("fee", day(5))]), day(9))
   expect finished.count("    Done on Sat 2027-03-06.\n") == 4
   expect not finished.contains("Due") and not finished.contains("OVERDUE")
   expect not finished.contains("Needs an answer") and not finished.contains("QUESTIONS")
@@ -466,7 +451,7 @@ test "a new deadline is never overdue, and says to meet the sooner" {
     rule("tax", new_when, :step(id("fee")), :days(1), in_force: days(1, 99)),
     rule("fee"),
   ]
-  var job = Job { facts: facts(), done: Map.of_pairs([(id("fee"), day(2))]) }
+  var job = job_with(done: [("fee", day(2))])
   expect changes_of(rules, job, day(9)).contains("""
     CHANGES AHEAD (1)
     Tue 2027-03-02  {label}  Do tax
@@ -499,10 +484,9 @@ test "a change needs the answers for its standing, and for its deadline if it ha
 }
 
 test "the questions for later are those that aren't ranked, once each and in published order" {
-  long = Condition.answer(id("hours"), :at_least(20))
   expect changes_of([
-    rule("now", long),
-    rule("a", long, payday, in_force: days(1, 99)),
+    rule("now", long_hours),
+    rule("a", long_hours, payday, in_force: days(1, 99)),
     rule("b", asks("drives"), payday, in_force: days(2, 99)),
     rule("c", :answer(id("trade"), :one_of(["cafe"])), in_force: days(31, 99)),
   ])
@@ -516,6 +500,6 @@ test "the questions for later are those that aren't ranked, once each and in pub
           Answer "national/payday" with a date, as "YYYY-MM-DD".
 
       """)
-  expect changes_of([rule("now", long), rule("a", long, in_force: days(1, 99))])
+  expect changes_of([rule("now", long_hours), rule("a", long_hours, in_force: days(1, 99))])
     .ends_with("    Needs an answer: hours?\n    Source: Nation, Act 1 (national/a)\n")
 }

@@ -1,12 +1,12 @@
 // Generated laws, which use few questions so that their rules often depend on each other.
 import ./conditions { Condition, Definition, Facts }
-import ./helpers { asks, books, date, id, rule, start }
+import ./helpers { adult, asks, books, date, id, payday, rule, start }
 import ./job { Job }
 import ./law { Law }
 import ./questions { Answer }
 import ./records { Event, Rule }
 
-pub type Atom = food | nights | long_hours | short_hours | baker | adult | local_term
+pub type Atom = food | nights | many_hours | few_hours | baker | adult | local_term
 
 // One atom, or its opposite.
 pub data Literal { atom: Atom, is_negated: Bool }
@@ -21,10 +21,10 @@ fn Literal.condition(self) -> Condition {
   plain: Condition = match @atom {
     :food => asks("food")
     :nights => asks("nights")
-    :long_hours => :answer(id("hours"), :at_least(30))
-    :short_hours => :answer(id("hours"), :at_most(10))
+    :many_hours => :answer(id("hours"), :at_least(30))
+    :few_hours => :answer(id("hours"), :at_most(10))
     :baker => :answer(id("trade"), :one_of(["bakery"]))
-    :adult => :answer(id("born"), :years_ago_at_least(18))
+    :adult => adult
     :local_term => :term(id("town/risky"))
   }
 
@@ -35,7 +35,7 @@ pub fn law_of(sketches: [Sketch]) -> Law {
   var rules = List<Rule>()
   for at, sketch in sketches {
     from: Event = match sketch.anchor {
-      :payday => :answer(id("payday"))
+      :payday => payday
       :earlier(pick) if at > 0 => :step(rules[pick % at].id)
       else => :start
     }

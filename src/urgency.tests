@@ -1,11 +1,11 @@
 import ./conditions { Condition }
-import ./helpers { asks, books, date, day, expired, facts, id, rule, start }
+import ./helpers {
+  adult, asks, books, date, day, expired, id, job_with, long_hours, payday, rule, start,
+}
 import ./records { Rule }
 
-const long_hours = Condition.answer(id("hours"), :at_least(20))
-
 // The questions in order. An urgent one has its entry, and that entry's days from the start.
-fn listing_of(rules: [Rule], today: Date = start, job: Job = Job { facts: facts() }) -> Text {
+fn listing_of(rules: [Rule], today: Date = start, job: Job = job_with()) -> Text {
   list_questions(Law.on(start, books(rules)), job, today)
     .map(listed => match listed.urgency {
       none => "{listed.open.question.id.name}"
@@ -41,7 +41,7 @@ test "a duty that might be replaced makes its replacement's question urgent" {
 }
 
 test "an entry with no date makes nothing urgent" {
-  expect listing_of([rule("a", asks("drives"), :answer(id("payday")))]) == "drives, payday"
+  expect listing_of([rule("a", asks("drives"), payday)]) == "drives, payday"
   expect listing_of([rule("a", asks("drives"), plus: :business_days(-400))]) == "drives"
   expect listing_of([rule("a", asks("drives"), :step(id("b"))), rule("b", in_force: expired)])
     == "drives"
@@ -57,11 +57,10 @@ test "nor does one that's done, left off or settled without the answer" {
     rule("town/new", replaces: ["replaced"]),
     rule("lapsed", long_hours, in_force: expired),
   ]
-  job = Job { facts: facts(), done: Map.of_pairs([(id("finished"), start)]) }
+  job = job_with(done: [("finished", start)])
   expect listing_of(rules, job: job) == "hours"
 }
 
-const adult = Condition.answer(id("born"), :years_ago_at_least(18))
 const baker = Condition.answer(id("trade"), :one_of(["bakery"]))
 
 test "urgent questions move up, soonest first, and ties keep their ranked order" {
@@ -93,7 +92,7 @@ test "of those that could settle the most, the most urgent is first" {
     rule("a", asks("drives"), plus: :days(30)),
     rule("b", asks("drives"), plus: :days(30)),
     rule("c", adult, plus: :days(2)),
-    rule("d", adult, :answer(id("payday"))),
+    rule("d", adult, payday),
     rule("e", baker),
   ]) == "born (Do c, 2), trade (Do e, 0), drives, payday"
 }
