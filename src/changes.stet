@@ -55,7 +55,7 @@ pub fn Change.turn(self) -> Turn { turn(@was, standing(@status)) }
 pub spec fn Change.needs(self, question: Id) -> Bool {
   @done is none
     and ((@status is some(:awaits(questions)) and questions.has(question))
-      or (@deadline is some(deadline) and deadline.due.waits_for(question)))
+      or (@deadline is some(deadline) and deadline.waits_for(question)))
 }
 
 // The open questions that the duty's standing or its deadline waits for.
@@ -65,7 +65,10 @@ pub fn Change.open_questions(self) -> Set<Id> {
   var open = Set<Id>()
   if @done is not none { return open }
   if @status is some(:awaits(questions)) { open.add_all(questions) }
-  if @deadline is some(deadline) and deadline.due is :awaits(questions) { open.add_all(questions) }
+  if @deadline is some(:awaits(questions) | :after_unfinished(_, questions)) {
+    open.add_all(questions)
+  }
+
   open
 }
 
@@ -163,7 +166,7 @@ spec fn Change.is_under(self, law: Law, job: Job) -> Bool {
       every rule in law.rules { rule.id != @rule.id }
     })
     and (@deadline is not none) == has_deadline
-    and if @deadline is some(deadline) { deadline.due.day() == later_deadline_of(@rule, law, job) }
+    and if @deadline is some(deadline) { deadline.day() == later_deadline_of(@rule, law, job) }
 }
 
 // However the open questions are answered, a duty that begins is owed, and one that ends isn't.
@@ -262,7 +265,7 @@ pub fn look_ahead(law: Law, job: Job, through: Date) -> List<Change> {
   // None is due before its own day.
   claim if succeeds {
     every change in result {
-      if change.deadline is some(deadline) and deadline.due is :on(date, _) {
+      if change.deadline is some(deadline) and deadline.day() is :on(date, _) {
         time.epoch_day(change.day) <= time.epoch_day(date)
       }
     }

@@ -250,6 +250,8 @@ test "the last deadline that I was given for a duty is always that day's" (histo
 
 test "no change is due before its own day" (history: History) {
   for change in changes_in(history.books(), history.job(), day(horizon)) {
-    if change.deadline?.due is some(:on(date, _)) { expect change.day <= date }
+    if change.deadline is some(deadline) and deadline.date() is some(date) {
+      expect change.day <= date
+    }
   }
 }

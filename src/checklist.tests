@@ -1,5 +1,6 @@
 import ./calendar { Period }
 import ./conditions { Condition, Truth }
+import ./deadlines { LaterDue }
 import ./flaws { Flaw }
 import ./helpers {
   adult, asks, books, day, expired, id, id_set, job_with, long_hours, payday, rule, start,
@@ -191,6 +192,17 @@ fn expect_due(due: Due, expected: Reckoning) {
   expect awaits == Set.of(expected.awaits)
 }
 
+fn expect_later_due(due: LaterDue, expected: Reckoning) {
+  awaits = if due is :awaits(questions) | :after_unfinished(_, questions) {
+    questions
+  } else {
+    Set<Id>()
+  }
+
+  expect due.date() == expected.day.map(offset => day(offset))
+  expect awaits == Set.of(expected.awaits)
+}
+
 // A date is said to hang on an unfinished step exactly if putting off all such steps would move it.
 fn expect_true_warnings(law: Law, job: Job) {
   items = assemble(law, job)
@@ -225,7 +237,7 @@ fn expect_model_dates(strands: [Strand]) {
   for item in items {
     at = rules.find(item.rule) else panic("each item is one of the rules")
     expect_due(item.due, model_deadline(strands, at))
-    expect_due(timeline.later_due(item.rule).due, model_later_deadline(strands, at))
+    expect_later_due(timeline.later_due(item.rule), model_later_deadline(strands, at))
   }
 
   expect_true_warnings(law, job)

@@ -1,4 +1,6 @@
 // When each duty is due. The claims hold it to the definitions in schedule.stet.
+part deadlines_later
+
 import time { Date }
 import ./conditions { Knowledge, truth_of }
 import ./duties { condition_waits_for, has_replacer }
@@ -20,12 +22,6 @@ pub type Due =
   | undated(Obstacle)
 
 pub type Obstacle = step_not_required(Id) | outside_calendar(rule: Id) | out_of_range
-
-// The deadline of a duty or a version that begins after the start date. One that counts from an
-// unfinished step has no date, even if it awaits no question. One that would come before the
-// beginning is due on that `first_day`.
-pub data LaterDue { from: Basis, due: Due }
-pub type Basis = event | beginning | first_day | unfinished_step(Id)
 
 pub spec fn Due.day(self) -> Day {
   match self {
@@ -112,32 +108,6 @@ pub fn Timeline.due(self, rule: Rule) -> Due {
   }
 
   @count_from(@event_day(rule.due.from), rule)
-}
-
-// The rule's deadline, for a duty that begins on the day that this job starts. It counts from that
-// day if its event was earlier, is never before it, and never supposes that a step will be done.
-pub fn Timeline.later_due(self, rule: Rule) -> LaterDue {
-  proved require @law.rules.has(rule) and identical(@steps, @law.steps)
-  claim result.due.day() == later_deadline_of(rule, @law, @job)
-
-  begins = @job.facts.start
-  event = @event_day(rule.due.from)
-  var is_past = rule.due.from is :start or event is :on(date, _) and date < begins
-  if rule.due.from is :step(id) {
-    finish = @finishes[id]
-    sure = finish.sure
-      else return LaterDue { from: :unfinished_step(id), due: :awaits(finish.questions()) }
-
-    // Answers can only make a finish earlier, so here they can't change the date.
-    if event is :awaits(_) and sure <= begins { is_past = true }
-  }
-
-  due = @count_from(if is_past { :on(begins, none) } else { event }, rule)
-  if due is :on(date, _) and date < begins {
-    return LaterDue { from: :first_day, due: :on(begins, none) }
-  }
-
-  LaterDue { from: if is_past { :beginning } else { :event }, due }
 }
 
 fn Timeline.event_day(self, event: Event) -> Due {

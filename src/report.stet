@@ -7,7 +7,7 @@ import ./calendar { Weekday, weekday_on }
 import ./changes { Change, standing }
 import ./checklist { Item, assemble, is_item_for }
 import ./conditions { asks_age }
-import ./deadlines { Due, LaterDue }
+import ./deadlines { Basis, Due, LaterDue, Obstacle }
 import ./duties { truth_of_duty }
 import ./ids { Id }
 import ./job { Job }
@@ -256,19 +256,19 @@ fn Page.entry(self, item: Item) -> Entry {
   if item.done is some(day) { return @listed(rule, :done, day, []) }
 
   date: Date? = if item.due is :on(day, _) { day } else { none }
+  is_sure = item.status is :applies and item.due is :on(_, none)
   var notes: List<Text> = ["Due {@deadline(rule.due)}."]
-  if lateness(item, @today) is some(warning) { notes.push(warning) }
+  if lateness(date, @today, is_sure) is some(warning) { notes.push(warning) }
   if @caveat(item.due) is some(caveat) { notes.push(caveat) }
   notes += @needs(item.open_questions())
 
   @listed(rule, section, date, notes)
 }
 
-// An employer isn't surely late while the duty may not apply, or its date may still move.
-fn lateness(item: Item, today: Date) -> Text? {
-  :on(date, assuming) = item.due else return none
-  if date >= today { return none }
-  if item.status is :applies and assuming is none { "OVERDUE." } else { "This date has passed." }
+// An employer isn't surely late while the duty may not apply, or its date may move or not bind.
+fn lateness(date: Date?, today: Date, is_sure: Bool) -> Text? {
+  if (try date) >= today { return none }
+  if is_sure { "OVERDUE." } else { "This date has passed." }
 }
 
 fn Page.listed(self, rule: Rule, section: Section, date: Date?, notes: [Text]) -> Entry {
@@ -336,11 +336,16 @@ fn Page.caveat(self, due: Due) -> Text? {
   match due {
     :on(_, none) | :awaits(_) => none
     :on(_, some(step)) => "This moves unless you do {@title(step)} on its due date."
-    :undated(:step_not_required(step)) =>
+    :undated(obstacle) => @obstacle(obstacle)
+  }
+}
+
+fn Page.obstacle(self, obstacle: Obstacle) -> Text {
+  match obstacle {
+    :step_not_required(step) =>
       "{@title(step)} isn't required on the start date, so ask the authority for a date."
-    :undated(:outside_calendar(rule)) =>
-      "{@law.issuer(rule).name} hasn't listed its holidays for those days."
-    :undated(:out_of_range) => "That's outside the years 0 to 9999."
+    :outside_calendar(rule) => "{@law.issuer(rule).name} hasn't listed its holidays for those days."
+    :out_of_range => "That's outside the years 0 to 9999."
   }
 }
 

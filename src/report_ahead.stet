@@ -23,7 +23,7 @@ spec fn is_late(change: Change, today: Date) -> Bool {
   change.status is some(:applies)
     and change.was != :yes
     and change.deadline is some(deadline)
-    and deadline.due is :on(date, _)
+    and deadline.day() is :on(date, _)
     and time.epoch_day(date) < time.epoch_day(today)
 }
 
@@ -79,7 +79,7 @@ fn change_lines(change: Change, law: Law, job: Job, today: Date) -> List<Text> {
   claim result.size >= 2 and is_source_of(result[result.size - 1], change.rule, law)
   claim result[0].bytes == day_text(change.day) + "  {label_for(change)}  {change.rule.title}".bytes
   claim result.has("    OVERDUE.") == is_late(change, today)
-  claim if change.deadline is some(deadline) and deadline.due is :on(date, _) {
+  claim if change.deadline is some(deadline) and deadline.day() is :on(date, _) {
     result[1].bytes.starts_with("    Due ".bytes + day_text(date))
   }
 
@@ -109,34 +109,43 @@ fn titles_for(change: Change, law: Law) -> Map<Id, Text> {
 fn Page.deadline_notes(self, deadline: LaterDue, change: Change) -> List<Text> {
   proved require change.deadline == deadline
   claim result.has("OVERDUE.") == is_late(change, @today)
-  claim if deadline.due is :on(date, _) {
+  claim if deadline.day() is :on(date, _) {
     result[0].bytes.starts_with("Due ".bytes + day_text(date))
   }
 
-  counting: Text = match deadline.from {
-    :beginning if distance(change.rule.due.plus) is some(words) => "{words} it begins"
-    :beginning | :first_day => "on the day it begins"
-    :event if deadline.due is not :awaits(_) => @deadline(change.rule.due)
-    :event | :unfinished_step(_) =>
-      "{@deadline(change.rule.due)}, or counting from the day it begins if that's later"
+  due = change.rule.due
+  var notes: List<Text> = match deadline {
+    :on(date, basis) => ["Due {with_weekday(date)}, {@counting(due, basis)}."]
+    :postponed(date) => ["Due {with_weekday(date)}, on the day it begins."]
+    :undated(obstacle, basis) => ["Due {@counting(due, basis)}.", @obstacle(obstacle)]
+    :awaits(_) => [open_ended(@deadline(due))]
+    :after_unfinished(step, _) => [
+      open_ended(@deadline(due)),
+      "It has no date until {@title(step)} ({step}) is surely finished.",
+    ]
   }
 
-  :on(date, _) = deadline.due else {
-    caveat: Text? = if deadline.from is :unfinished_step(id) {
-      "It has no date until {@title(id)} ({id}) is surely finished."
-    } else {
-      @caveat(deadline.due)
-    }
-
-    return if caveat is some(reason) { ["Due {counting}.", reason] } else { ["Due {counting}."] }
-  }
-
-  var notes: List<Text> = ["Due {with_weekday(date)}, {counting}."]
-  if date < @today {
-    notes.push(if change.turn() == :begins { "OVERDUE." } else { "This date has passed." })
+  if lateness(deadline.date(), @today, is_sure: change.turn() == :begins) is some(warning) {
+    notes.push(warning)
   }
 
   notes
+}
+
+fn Page.counting(self, due: Deadline, basis: Basis) -> Text {
+  match basis {
+    :event => @deadline(due)
+    :change => if distance(due.plus) is some(words) {
+      "{words} it begins"
+    } else {
+      "on the day it begins"
+    }
+  }
+}
+
+// For a deadline whose event has no day yet.
+fn open_ended(words: Str) -> Text {
+  "Due {words}, or counting from the day it begins if that's later."
 }
 
 fn Page.explanation(self, change: Change) -> List<Text> {

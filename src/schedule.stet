@@ -17,16 +17,16 @@ pub spec fn deadline_of(rule: Rule, law: Law, job: Job) -> Day {
   counted_from(day_of(rule.due.from, law, job, law.steps), rule, law)
 }
 
-// The deadline of a duty that begins on the day that this job starts, after the real start date.
-// If it comes out before that day, it's due on it.
+// The deadline of a duty or a new version that begins on the day that this job starts, after the
+// real start date. If it comes out before that day, it's due on it.
 pub spec fn later_deadline_of(rule: Rule, law: Law, job: Job) -> Day {
   begins = job.facts.start
   day = counted_from(later_day_of(rule.due.from, law, job), rule, law)
   if day is :on(date, _) and is_before(date, begins) { :on(begins, none) } else { day }
 }
 
-// The event's day, or the day that the duty begins if that's later. A step has no day until it's
-// surely finished.
+// The event's day, or the day that the duty or the version begins if that's later. A step has no
+// day until it's surely finished.
 pub spec fn later_day_of(event: Event, law: Law, job: Job) -> Day {
   begins = job.facts.start
   if event is :step(id) {
