@@ -16,14 +16,38 @@ import ./schedule { later_deadline_of }
 
 // A duty that stands differently from the day before, when it stood as `was`, or whose new version
 // has another deadline. If no version is in force, `status` is none and `rule` is the last one that
-// was. Unless it's done or it ends, it has a `deadline` if it begins, may begin or has a new one.
-pub data Change {
-  day: Date,
-  rule: Rule,
-  was: Truth,
-  status: Status?,
-  done: Date?,
-  deadline: LaterDue?,
+// was. It has a `deadline` if its kind does and it isn't done.
+pub type Change {
+  pub readonly day: Date,
+  pub readonly kind: ChangeKind,
+  pub readonly rule: Rule,
+  pub readonly was: Truth,
+  pub readonly status: Status?,
+  pub readonly done: Date?,
+  pub readonly deadline: LaterDue?,
+}
+  claim kind_of(@was, standing(@status), is_redated: @deadline is not none) == @kind
+
+pub table ChangeKind        | label: Str     | has_deadline: Bool {
+  begins                    | "BEGINS"       | true
+  begins_at_latest          | "BEGINS"       | true
+  may_begin                 | "MAY BEGIN"    | true
+  new_deadline              | "NEW DEADLINE" | true
+  may_end_with_new_deadline | "MAY END"      | true
+  may_end                   | "MAY END"      | false
+  ends                      | "ENDS"         | false
+}
+
+// How a duty has changed since the day before, or none if it hasn't.
+table kind_of(was: Truth, now: Truth, is_redated: Bool) -> ChangeKind? {
+  :no              | :yes     | _     => :begins
+  :unknown         | :yes     | _     => :begins_at_latest
+  :no              | :unknown | _     => :may_begin
+  :yes             | :unknown | true  => :may_end_with_new_deadline
+  :yes             | :unknown | false => :may_end
+  :yes or :unknown | :no      | _     => :ends
+  :yes or :unknown | _        | true  => :new_deadline
+  _                | _        | _     => none
 }
 
 pub table standing(status: Status?) -> Truth {
@@ -31,26 +55,6 @@ pub table standing(status: Status?) -> Truth {
   some(:awaits(_))                                  => :unknown
   some(:ruled_out(_)) or some(:replaced(_)) or none => :no
 }
-
-pub table Turn | label: Str {
-  begins       | "BEGINS"
-  may_begin    | "MAY BEGIN"
-  may_end      | "MAY END"
-  ends         | "ENDS"
-  new_deadline | "NEW DEADLINE"
-}
-
-// A duty that stands as it did is a change only for its deadline.
-table turn(was: Truth, now: Truth) -> Turn {
-  :yes     | :yes     => :new_deadline
-  _        | :yes     => :begins
-  :yes     | :unknown => :may_end
-  :unknown | :unknown => :new_deadline
-  :no      | :unknown => :may_begin
-  _        | :no      => :ends
-}
-
-pub fn Change.turn(self) -> Turn { turn(@was, standing(@status)) }
 
 pub spec fn Change.needs(self, question: Id) -> Bool {
   @done is none
@@ -174,7 +178,8 @@ spec fn Change.is_safe_under(self, law: Law, job: Job) -> Bool {
   every world: World {
     if is_possible(world, job.facts, law.definitions) {
       is_really_owed = any rule in law.rules { rule.id == @rule.id and is_owed(rule, law, world) }
-      (if @turn() == :begins { is_really_owed }) and if @turn() == :ends { not is_really_owed }
+      (if @kind is :begins | :begins_at_latest { is_really_owed })
+        and if @kind is :ends { not is_really_owed }
     }
   }
 }
@@ -196,6 +201,8 @@ type Snapshot {
   job: Job,
   known: Knowledge,
   statuses: Map<Id, Status>,
+  // The next day looks up each rule's deadline by its id. Searching `law.rules` for every one would
+  // make a day's time grow with the square of the number of rules.
   deadlines: Map<Id, Deadline>,
 }
   claim is_about(@known, @law, @job)
@@ -351,69 +358,45 @@ fn Snapshot.changes_since(self, before: Snapshot) -> List<Change> {
       or any change in result { change.rule.id == id }
   }
 
-  changed = @changed_rules(before)
+  lapsed = before.law.rules.filter(rule => not @statuses.has(rule.id))
   timeline = Timeline(@law, @job, @known)
-  changed.map(rule => @change(rule, before, timeline))
+  var changes = (@law.rules + lapsed).filter_map(rule => @change(rule, before, timeline))
+  changes.sort_by(change => "{change.rule.id}")
+  changes
 }
 
-fn Snapshot.changed_rules(self, before: Snapshot) -> List<Rule> {
-  proved require @follows(before)
-  claim result.all_distinct(rule => rule.id)
-  claim every rule in result { @has_change(rule, before) }
-  claim every rule in @law.rules {
-    if is_redated(rule, @law, @job) { result.has(rule) }
-  }
-
-  claim every id: Id {
-    standing_under(id, @law, @job) == standing_under(id, before.law, before.job)
-      or any rule in result { rule.id == id }
-  }
-
-  rules = @law.rules + before.law.rules.filter(rule => not @statuses.has(rule.id))
-  prove rules.all_distinct(rule => rule.id)
-  prove every rule in rules { @law.rules.has(rule) or not @statuses.has(rule.id) }
-  changed = rules
-    .filter(rule => @standing_of(rule.id) != before.standing_of(rule.id) or @redates(rule, before))
-    .sorted_by(rule => "{rule.id}")
-  prove every rule in rules {
-    standing_under(rule.id, @law, @job) == standing_under(rule.id, before.law, before.job)
-      or changed.has(rule)
-  }
-
-  prove every rule in before.law.rules {
-    any other in rules { other.id == rule.id }
-  }
-
-  changed
-}
-
-fn Snapshot.change(self, rule: Rule, before: Snapshot, timeline: Timeline) -> Change {
+// `rule` is this day's version, or the day before's if there's none.
+fn Snapshot.change(self, rule: Rule, before: Snapshot, timeline: Timeline) -> Change? {
   proved require @follows(before)
   proved require identical(timeline.law, @law)
     and identical(timeline.job, @job)
     and identical(timeline.steps, @law.steps)
-  proved require @has_change(rule, before)
-  claim result.rule == rule and result.was == standing_under(rule.id, before.law, before.job)
-  claim result.is_under(@law, @job) and result.is_safe_under(@law, @job)
+  proved require @law.rules.has(rule) or not @statuses.has(rule.id)
+  spec stood = standing_under(rule.id, before.law, before.job)
+  claim (result is not none)
+    == (stood != standing_under(rule.id, @law, @job) or is_redated(rule, @law, @job))
+  claim if result is some(change) {
+    change.rule == rule
+      and change.was == stood
+      and change.is_under(@law, @job)
+      and change.is_safe_under(@law, @job)
+  }
 
   was = before.standing_of(rule.id)
+  kind = try kind_of(was, @standing_of(rule.id), @redates(rule, before))
   done = @job.done.get(rule.id)
-  has_deadline = turn(was, @standing_of(rule.id)) is :begins | :may_begin and done is none
-    or @redates(rule, before)
-  deadline: LaterDue? = if has_deadline { timeline.later_due(rule) } else { none }
-  Change { day: @job.facts.start, rule, was, status: @statuses.get(rule.id), done, deadline }
+  deadline: LaterDue? = if kind.has_deadline and done is none {
+    timeline.later_due(rule)
+  } else {
+    none
+  }
+
+  Change { day: @job.facts.start, kind, rule, was, status: @statuses.get(rule.id), done, deadline }
 }
 
 // `before` has the rules of the day before this one.
 spec fn Snapshot.follows(self, before: Snapshot) -> Bool {
   before.law.rules == records_on(day_before(@job.facts.start), @law.books).rules
-}
-
-// The rule is this day's version, if there is one, and its duty has changed.
-spec fn Snapshot.has_change(self, rule: Rule, before: Snapshot) -> Bool {
-  (@law.rules.has(rule) or not @statuses.has(rule.id))
-    and (standing_under(rule.id, before.law, before.job) != standing_under(rule.id, @law, @job)
-      or is_redated(rule, @law, @job))
 }
 
 fn Snapshot.redates(self, rule: Rule, before: Snapshot) -> Bool {

@@ -339,7 +339,7 @@ test "all that the checklist holds against a duty that begins later is about the
   law = Law.on(start, books(versions + chain, definitions))
   job = job_with([("born", :date(date("2009-03-02")))])
   expect look_ahead(law, job, day(1))
-    .any(change => change.rule.id == id("tax") and change.turn() == :begins)
+    .any(change => change.rule.id == id("tax") and change.kind == :begins)
 
   notes = render("1 Mill Lane", law, job, day(9)).lines().filter(line => line.starts_with("    "))
   verdicts = notes.filter(

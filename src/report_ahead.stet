@@ -84,13 +84,9 @@ fn change_lines(change: Change, law: Law, job: Job, today: Date) -> List<Text> {
   }
 
   page = Page { law, job, today, titles: titles_for(change, law) }
-  headline = "{with_weekday(change.day)}  {change.turn().label}  {change.rule.title}"
+  headline = "{with_weekday(change.day)}  {change.kind.label}  {change.rule.title}"
   var notes = List<Text>()
   if change.deadline is some(deadline) { notes += page.deadline_notes(deadline, change) }
-  if change.deadline is not none and change.turn() is :new_deadline | :may_end {
-    notes.push("The records don't say which deadline binds you, so meet the sooner.")
-  }
-
   notes += page.explanation(change)
   if change.done is some(day) { notes.push("Done on {with_weekday(day)}.") }
   notes += page.needs(change.open_questions())
@@ -125,9 +121,8 @@ fn Page.deadline_notes(self, deadline: LaterDue, change: Change) -> List<Text> {
     ]
   }
 
-  if lateness(deadline.date(), @today, is_sure: change.turn() == :begins) is some(warning) {
-    notes.push(warning)
-  }
+  is_sure = change.kind is :begins | :begins_at_latest
+  if lateness(deadline.date(), @today, is_sure) is some(warning) { notes.push(warning) }
 
   notes
 }
@@ -149,11 +144,17 @@ fn open_ended(words: Str) -> Text {
 }
 
 fn Page.explanation(self, change: Change) -> List<Text> {
-  match change.status {
-    none => ["It's no longer in force."]
-    some(:ruled_out(questions)) => @reasons(questions, "this day")
-    some(:replaced(id)) => [@replacement(id)]
-    some(:applies) if change.was == :unknown => ["It may have begun sooner."]
-    some(:applies) | some(:awaits(_)) => []
+  match change.kind {
+    :begins | :may_begin | :may_end => []
+    :begins_at_latest => ["It may have begun sooner."]
+    :new_deadline | :may_end_with_new_deadline => [
+      "The records don't say which deadline binds you, so meet the sooner.",
+    ]
+    :ends => match change.status {
+      none => ["It's no longer in force."]
+      some(:ruled_out(questions)) => @reasons(questions, "this day")
+      some(:replaced(id)) => [@replacement(id)]
+      some(:applies | :awaits(_)) => panic("a duty that ends is left off")
+    }
   }
 }
