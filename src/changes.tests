@@ -5,7 +5,7 @@ import ./helpers { adult, asks, books, date, day, days, id, job_with, payday, ru
 import ./questions { Answer }
 
 fn changes_in(published: [Rulebook], job: Job, through: Date) -> List<Change> {
-  look_ahead(Law.on(job.facts.start, published), job, through)
+  find_changes(Law.on(job.facts.start, published), job, through)
 }
 
 // Each change as its day, its id, and how the duty stood before and after.

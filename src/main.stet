@@ -7,7 +7,7 @@ import io
 import system
 import time { Date }
 import zone
-import ./changes { look_ahead }
+import ./changes { find_changes }
 import ./flaws { Flaw }
 import ./job { Job, JobFile }
 import ./law { Law, is_law_on }
@@ -72,7 +72,7 @@ fn changes_section(law: Law, job: Job, through: Date?, today: Date) -> Text {
   // Without the option, no change is hidden that has happened by today, up to the limit.
   claim if succeeds and through is none and time.epoch_day(today) > first {
     last = time.date_of_epoch_day(min(time.epoch_day(today), first + 2000))
-    changes = look_ahead(law, job, last)
+    changes = find_changes(law, job, last)
     if changes.size == 0 {
       result == ""
     } else {
@@ -81,11 +81,11 @@ fn changes_section(law: Law, job: Job, through: Date?, today: Date) -> Text {
   }
 
   claim if succeeds and through is some(last) {
-    result == report.render_changes(:ahead, look_ahead(law, job, last), law, job, today)
+    result == report.render_changes(:ahead, find_changes(law, job, last), law, job, today)
   }
 
   last = last_day(job.facts.start, through, today) else return ""
-  changes = look_ahead(law, job, last) catch e { fail flawed(e.flaw, e.day) }
+  changes = find_changes(law, job, last) catch e { fail flawed(e.flaw, e.day) }
   if through is not none {
     return report.render_changes(:ahead, changes, law, job, today)
   }

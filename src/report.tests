@@ -1,4 +1,4 @@
-import ./changes { look_ahead }
+import ./changes { find_changes }
 import ./conditions { Condition, Definition }
 import ./helpers {
   adult, asks, books, date, day, days, expired, id, job_with, long_hours, payday, rule, start,
@@ -268,7 +268,7 @@ test "the urgent questions and their order follow from the page's entries" (
 
 fn changes_of(rules: [Rule], job: Job = job_with(), today: Date = start) -> Text {
   law = Law.on(start, books(rules))
-  render_changes(:ahead, look_ahead(law, job, day(30)), law, job, today)
+  render_changes(:ahead, find_changes(law, job, day(30)), law, job, today)
 }
 
 test "each kind of change is named, with that day's version or the last one" {
@@ -338,7 +338,7 @@ test "all that the checklist holds against a duty that begins later is about the
   chain: List<Rule> = [rule("a", from: tax), rule("b", from: :step(id("a")))]
   law = Law.on(start, books(versions + chain, definitions))
   job = job_with([("born", :date(date("2009-03-02")))])
-  expect look_ahead(law, job, day(1))
+  expect find_changes(law, job, day(1))
     .any(change => change.rule.id == id("tax") and change.kind == :begins)
 
   notes = render("1 Mill Lane", law, job, day(9)).lines().filter(line => line.starts_with("    "))
