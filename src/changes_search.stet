@@ -104,21 +104,12 @@ pub fn find_changes(law: Law, job: Job, through: Date) -> List<Change> {
 
   var latest = Snapshot(law, job), changes = List<Change>()
   for number in job.facts.start.day_number() + 1..through.day_number() + 1 {
-    // The latest snapshot may be many days old, but it gives the standings of the day before.
-    invariant latest.law.books == law.books and is_law_on(latest.law, latest.job.facts.start)
-    invariant is_law_on(latest.law, time.date_of_epoch_day(number - 1))
-    invariant identical(latest.job, job.starting(latest.job.facts.start))
-    invariant are_right_before(number, changes, law, job) and are_by_day(changes)
-    invariant have_deadlines_before(number, changes, law.books, job)
-    invariant every id: Id {
-      told(id, number - 1, changes, law, job) == standing_under(id, latest.law, latest.job)
-    }
+    invariant are_right_before(number, changes, law, job)
+    invariant latest.speaks_for(number - 1, changes, law, job)
 
     day = Date.from_day_number(number)
     if latest.lasts_until(day) {
       proof add_a_day(day, changes, [], latest.law, law, job)
-      proof same_rules_redate_nothing(latest.law, job.starting(day))
-      proof add_deadlines(day, changes, [], latest.law, job)
       continue
     }
 
@@ -126,8 +117,6 @@ pub fn find_changes(law: Law, job: Job, through: Date) -> List<Change> {
     next = Snapshot(then, job.starting(day))
     found = next.changes_since(latest)
     proof add_a_day(day, changes, found, next.law, law, job)
-    proof add_deadlines(day, changes, found, next.law, job)
-    proof stay_by_day(day, changes, found)
     changes += found
     latest = next
   }
@@ -138,6 +127,10 @@ pub fn find_changes(law: Law, job: Job, through: Date) -> List<Change> {
 // On most days no record begins or ends and nobody has a birthday, so there's nothing to judge.
 fn Snapshot.lasts_until(self, day: Date) -> Bool {
   claim if result and is_law_on(@law, @job.facts.start) { is_law_on(@law, day) }
+  claim if result and is_law_on(@law, day_before(day)) {
+    give_new_deadlines([], @law, @job.starting(day))
+  }
+
   claim if result {
     every id: Id {
       standing_under(id, @law, @job.starting(day)) == standing_under(id, @law, @job)
@@ -152,43 +145,52 @@ fn Snapshot.lasts_until(self, day: Date) -> Bool {
 }
 
 fn Snapshot.changes_since(self, before: Snapshot) -> List<Change> {
-  proved require @follows(before)
+  proved require @is_day_after(before)
   claim give_new_deadlines(result, @law, @job)
   claim result.all_distinct(change => change.rule.id)
-  claim every change in result {
-    change.is_under(@law, @job)
-      and change.is_safe_under(@law, @job)
-      and change.was == standing_under(change.rule.id, before.law, before.job)
-  }
-
+  claim every change in result { @is_true_change(change, before) }
   claim every id: Id {
     standing_under(id, @law, @job) == standing_under(id, before.law, before.job)
       or any change in result { change.rule.id == id }
   }
 
-  lapsed = before.law.rules.filter(rule => not @statuses.has(rule.id))
-  timeline = Timeline(@law, @job, @known)
-  var changes = (@law.rules + lapsed).filter_map(rule => @change(rule, before, timeline))
+  rules = @law.rules + before.law.rules.filter(rule => not @statuses.has(rule.id))
+  prove rules.all_distinct(rule => rule.id)
+  prove every rule in rules { @law.rules.has(rule) or not @statuses.has(rule.id) }
+  prove every rule in before.law.rules {
+    any other in rules { other.id == rule.id }
+  }
+
+  var changes = @changes_among(rules, before)
   changes.sort_by(change => "{change.rule.id}")
+  changes
+}
+
+fn Snapshot.changes_among(self, rules: [Rule], before: Snapshot) -> List<Change> {
+  proved require @is_day_after(before) and rules.all_distinct(rule => rule.id)
+  proved require every rule in rules { @law.rules.has(rule) or not @statuses.has(rule.id) }
+  claim @are_changes_of(result, rules, before)
+
+  timeline = Timeline(@law, @job, @known)
+  var changes = List<Change>()
+  for at, rule in rules {
+    invariant @are_changes_of(changes, rules[..at], before)
+
+    if @change(rule, before, timeline) is some(change) { changes.push(change) }
+  }
+
   changes
 }
 
 // `rule` is this day's version, or the day before's if there's none.
 fn Snapshot.change(self, rule: Rule, before: Snapshot, timeline: Timeline) -> Change? {
-  proved require @follows(before)
+  proved require @is_day_after(before)
   proved require identical(timeline.law, @law)
     and identical(timeline.job, @job)
     and identical(timeline.steps, @law.steps)
   proved require @law.rules.has(rule) or not @statuses.has(rule.id)
-  spec stood = standing_under(rule.id, before.law, before.job)
-  claim (result is not none)
-    == (stood != standing_under(rule.id, @law, @job) or is_redated(rule, @law, @job))
-  claim if result is some(change) {
-    change.rule == rule
-      and change.was == stood
-      and change.is_under(@law, @job)
-      and change.is_safe_under(@law, @job)
-  }
+  claim (result is not none) == @has_change(rule, before)
+  claim if result is some(change) { change.rule == rule and @is_true_change(change, before) }
 
   was = before.standing_of(rule.id)
   kind = try kind_of(was, @standing_of(rule.id), @redates(rule, before))
@@ -202,13 +204,8 @@ fn Snapshot.change(self, rule: Rule, before: Snapshot, timeline: Timeline) -> Ch
   Change { day: @job.facts.start, kind, rule, was, status: @statuses.get(rule.id), done, deadline }
 }
 
-// `before` has the rules of the day before this one.
-spec fn Snapshot.follows(self, before: Snapshot) -> Bool {
-  before.law.rules == records_on(day_before(@job.facts.start), @law.books).rules
-}
-
 fn Snapshot.redates(self, rule: Rule, before: Snapshot) -> Bool {
-  claim if @follows(before) { result == is_redated(rule, @law, @job) }
+  claim if @is_day_after(before) { result == is_redated(rule, @law, @job) }
 
   earlier = before.deadlines.get(rule.id) else return false
   not earlier.counts_like(rule.due) and not @job.done.has(rule.id) and @standing_of(rule.id) != :no
