@@ -13,8 +13,7 @@ import ./job { Job, JobFile }
 import ./law { Law, is_law_on }
 import ./report
 import ./services { Services }
-
-const max_days_ahead = 2000
+import ./span { Span }
 
 // Lists an employer's duties for a new job, from the rule services at NATIONAL_URL and LOCAL_URL.
 data Options {
@@ -39,8 +38,9 @@ data Failure { cause: Cause, message: Text }
 
 fn failure(cause: Cause, message: Str) -> Failure { Failure { cause, message } }
 
-fn flawed(flaw: Flaw, day: Date?) -> Failure {
-  when: Text = if day is some(first) { " on {first}" } else { "" }
+// The message names the day, unless the user has only the start date in mind.
+fn flawed(flaw: Flaw, day: Date, span: Span) -> Failure {
+  when: Text = if span is :start_only { "" } else { " on {day}" }
   failure(:flawed_records, "the published rules have a mistake{when}: {flaw.message()}")
 }
 
@@ -56,22 +56,11 @@ fn local_date() -> Date {
   here.to_local(Clock.now()).date
 }
 
-// The last day whose changes are listed, or none if there's just the checklist.
-fn last_day(start: Date, through: Date?, today: Date) -> Date? {
-  if through is not none { return through }
-  if today <= start { return none }
-  Date.from_day_number(min(today.day_number(), start.day_number() + max_days_ahead))
-}
-
 // What follows the checklist.
-fn changes_section(law: Law, job: Job, through: Date?, today: Date) -> Text {
+fn changes_section(law: Law, job: Job, span: Span, today: Date) -> Text {
   proved require is_law_on(law, job.facts.start)
-  spec first = time.epoch_day(job.facts.start)
-  claim if through is none and time.epoch_day(today) <= first { succeeds and result == "" }
-
-  // Without the option, no change is hidden that has happened by today, up to the limit.
-  claim if succeeds and through is none and time.epoch_day(today) > first {
-    last = time.date_of_epoch_day(min(time.epoch_day(today), first + 2000))
+  claim if span is :start_only { succeeds and result == "" }
+  claim if succeeds and span is :since_start(last) {
     changes = find_changes(law, job, last)
     if changes.size == 0 {
       result == ""
@@ -80,20 +69,21 @@ fn changes_section(law: Law, job: Job, through: Date?, today: Date) -> Text {
     }
   }
 
-  claim if succeeds and through is some(last) {
+  claim if succeeds and span is :through(last) {
     result == report.render_changes(:ahead, find_changes(law, job, last), law, job, today)
   }
 
-  last = last_day(job.facts.start, through, today) else return ""
-  changes = find_changes(law, job, last) catch e { fail flawed(e.flaw, e.day) }
-  if through is not none {
-    return report.render_changes(:ahead, changes, law, job, today)
-  }
-
-  if changes.is_empty() {
-    ""
-  } else {
-    report.render_changes(:since_start, changes, law, job, today)
+  match span {
+    :start_only => ""
+    :since_start(last) => {
+      changes = find_changes(law, job, last)
+      if changes.is_empty() {
+        ""
+      } else {
+        report.render_changes(:since_start, changes, law, job, today)
+      }
+    }
+    :through(last) => report.render_changes(:ahead, find_changes(law, job, last), law, job, today)
   }
 }
 
@@ -114,10 +104,9 @@ fn run(options: Options) {
                     shown_address == address
                       and identical(shown_law, law)
                       and identical(shown_job, job)
-                      and any changes_section(first_law, same_job, through, _) returned changes {
+                      and any changes_section(first_law, same_job, _, _) returned changes {
                         identical(first_law, law)
                           and identical(same_job, job)
-                          and through == options.through
                           and printed == page.bytes + changes.bytes
                       }
                   }
@@ -133,8 +122,15 @@ fn run(options: Options) {
       and any JobFile.checked(_, _, checked_on) returned _ { checked_on == day }
   }
 
-  claim before changes_section(_, _, _, day) {
-    options.today == day or options.today is none and local_date returned day
+  // So do the changes, and they're for the days that this job's start date and the options give.
+  claim before changes_section(_, listed_job, listed_span, day) {
+    (options.today == day or options.today is none and local_date returned day)
+      and any Span.choose(start, through, chosen_on) returned chosen {
+        start == listed_job.facts.start
+          and through == options.through
+          and chosen_on == day
+          and chosen == listed_span
+      }
   }
 
   claim Services.rulebooks.calls.size <= 1
@@ -145,12 +141,8 @@ fn run(options: Options) {
   services = Services.from_env() catch e { fail failure(:bad_setting, "{e}") }
   today = options.today else local_date()
   file = read_job(options.job) catch e { fail failure(:bad_job, "can't read the job: {e}") }
-  if options.through is some(last)
-      and not 0 <= time.days_between(file.start_date, last) <= max_days_ahead {
-    fail failure(
-      :bad_setting,
-      "--through must be from the start date, {file.start_date}, to {max_days_ahead.with_commas()} days after it",
-    )
+  span = Span.choose(file.start_date, options.through, today) catch e {
+    fail failure(:bad_setting, e.message())
   }
 
   books = services.rulebooks(file.address) catch e {
@@ -163,13 +155,9 @@ fn run(options: Options) {
     }
   }
 
-  law = Law.on(file.start_date, books) catch flaw {
-    fail flawed(flaw, last_day(file.start_date, options.through, today).map(_ => file.start_date))
-  }
-
+  law = Law.on(file.start_date, books) catch flaw { fail flawed(flaw, file.start_date, span) }
   job = file.checked(law, today) catch mistake { fail failure(:bad_job, mistake.message()) }
-
-  changes = changes_section(law, job, options.through, today)
+  changes = changes_section(law, job, span, today) catch e { fail flawed(e.flaw, e.day, span) }
 
   io.write_stdout(report.render(file.address, law, job, today) + changes) catch e {
     fail failure(:output_lost, "the checklist is incomplete: {e}")

@@ -1,10 +1,9 @@
 // The changes after the start date, as the employer reads them.
 part of report
 
-// Which days the changes are for: through a day that was asked for, or through today.
-pub table Span | heading: Str {
-  ahead        | "CHANGES AHEAD"
-  since_start  | "CHANGES SINCE THE START DATE"
+pub table Heading | words: Str {
+  ahead           | "CHANGES AHEAD"
+  since_start     | "CHANGES SINCE THE START DATE"
 }
 
 // ## What the section has to say
@@ -30,16 +29,22 @@ spec fn is_late(change: Change, today: Date) -> Bool {
 // ## Writing it
 
 // This follows the checklist. `law` is that of the start date.
-pub fn render_changes(span: Span, changes: [Change], law: Law, job: Job, today: Date) -> Text {
+pub fn render_changes(
+  heading: Heading,
+  changes: [Change],
+  law: Law,
+  job: Job,
+  today: Date,
+) -> Text {
   claim any lines: List<Text> {
     result == as_text(lines)
       and lines
-        == ["", "{span.heading} ({changes.size})"]
+        == ["", "{heading.words} ({changes.size})"]
           + changes.flat_map(change => change_lines(change, law, job, today))
           + later_section(questions_for_later(changes, law, job))
   }
 
-  title: List<Text> = ["", "{span.heading} ({changes.size})"]
+  title: List<Text> = ["", "{heading.words} ({changes.size})"]
   entries = changes.flat_map(change => change_lines(change, law, job, today))
   as_text(title + entries + later_section(questions_for_later(changes, law, job)))
 }
