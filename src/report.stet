@@ -1,22 +1,23 @@
 // The checklist as the employer reads it.
 part report_ahead
 
-import printf
 import time { Date }
-import ./calendar { Weekday, weekday_on }
 import ./changes { Change, standing }
 import ./checklist { Item, assemble, is_item_for }
 import ./conditions { asks_age }
-import ./deadlines { Basis, Due, LaterDue, Obstacle }
+import ./deadlines { Basis, Due, LaterDue }
 import ./duties { truth_of_duty }
 import ./ids { Id }
 import ./job { Job }
 import ./law { Law }
 import ./questions { Answer, Question }
 import ./ranking { waiting_for, waiting_items }
-import ./records { Deadline, Offset, Rule }
+import ./records { Deadline, Rule }
 import ./schedule { deadline_of }
 import ./urgency { ListedQuestion, list_questions }
+import ./wording {
+  Wording, as_text, day_text, distance, is_source_of, lateness, relative_to, with_weekday,
+}
 
 table Section | heading: Str                    | mark: Str {
   to_do       | "TO DO"                         | "[ ]"
@@ -54,21 +55,10 @@ spec fn is_overdue(rule: Rule, law: Law, job: Job, today: Date) -> Bool {
     and time.epoch_day(date) < time.epoch_day(today)
 }
 
-spec fn day_text(date: Date) -> [u8] {
-  "{weekday_on(time.epoch_day(date)).short_name} ".bytes + time.date_text(date)
-}
-
 spec fn headline_of(rule: Rule, section: Section, date: Date?) -> [u8] {
   if section == :left_off { return "{section.mark} {rule.title}".bytes }
   day = if date is some(known) { day_text(known) } else { "(no date)     ".bytes }
   "{section.mark} ".bytes + day + "  {rule.title}".bytes
-}
-
-spec fn is_source_of(line: Str, rule: Rule, law: Law) -> Bool {
-  any book in law.books {
-    book.authority == rule.id.authority
-      and line == "    Source: {book.name}, {rule.source} ({rule.id})"
-  }
 }
 
 spec fn Entry.shows(self, rule: Rule, section: Section, date: Date?, law: Law) -> Bool {
@@ -129,9 +119,6 @@ spec fn is_suspect(question: Id, law: Law, job: Job) -> Bool {
 
 // ## Writing it
 
-// What's needed to put an item into words.
-type Page { law: read Law, job: read Job, today: Date, titles: Map<Id, Text> }
-
 pub fn render(address: Str, law: Law, job: Job, today: Date) -> Text {
   // Each entry is printed under its own section's heading, and nowhere else.
   spec listed = by_date(entries_for(law, job, today))
@@ -155,11 +142,10 @@ fn entries_for(law: Law, job: Job, today: Date) -> List<Entry> {
   claim are_entries_for(result, law.rules_out_of_force(), law, job, today)
 
   out_of_force = law.rules_out_of_force()
-  titles = Map.of(law.rules + out_of_force, rule => (rule.id, rule.title))
-  page = Page { law, job, today, titles }
-  in_force = assemble(law, job).map(item => page.entry(item))
+  words = Wording.for_checklist(law, job, out_of_force)
+  in_force = assemble(law, job).map(item => entry_for(item, words, today))
   prove every at, rule in law.rules { in_force[at].is_for(rule, law, job, today) }
-  lapsed = out_of_force.map(rule => page.left_off(rule, ["Not in force on the start date."]))
+  lapsed = out_of_force.map(rule => left_off(rule, ["Not in force on the start date."], words))
   prove every at, rule in out_of_force {
     lapsed[at].shows(rule, :left_off, none, law) and not lapsed[at].says_overdue()
   }
@@ -234,122 +220,62 @@ fn question_section(questions: [ListedQuestion]) -> List<Text> {
   lines
 }
 
-// The services' text mustn't be able to forge a line or control the terminal.
-fn as_text(lines: [Text]) -> Text {
-  claim result.bytes == lines.flat_map(line => printf.replace_control_chars(line).bytes + ['\n'])
-
-  lines.map(line => "{printf.replace_control_chars(line)}\n").join("")
-}
-
-fn Page.entry(self, item: Item) -> Entry {
-  proved require is_item_for(item, @law, @job)
-  claim result.is_for(item.rule, @law, @job, @today)
+fn entry_for(item: Item, words: Wording, today: Date) -> Entry {
+  proved require is_item_for(item, words.law, words.job)
+  claim result.is_for(item.rule, words.law, words.job, today)
 
   rule = item.rule
   section: Section = match item.status {
-    :ruled_out(questions) => return @left_off(rule, @reasons(questions, "the start date"))
-    :replaced(id) => return @left_off(rule, [@replacement(id)])
+    :ruled_out(questions) => return left_off(rule, words.reasons(questions), words)
+    :replaced(id) => return left_off(rule, [words.replacement(id)], words)
     :applies => :to_do
     :awaits(_) => :awaiting
   }
 
-  if item.done is some(day) { return @listed(rule, :done, day, []) }
+  if item.done is some(day) { return on_the_list(rule, :done, day, [], words) }
 
   date: Date? = if item.due is :on(day, _) { day } else { none }
   is_sure = item.status is :applies and item.due is :on(_, none)
-  var notes: List<Text> = ["Due {@deadline(rule.due)}."]
-  if lateness(date, @today, is_sure) is some(warning) { notes.push(warning) }
-  if @caveat(item.due) is some(caveat) { notes.push(caveat) }
-  notes += @needs(item.open_questions())
+  var notes: List<Text> = ["Due {words.deadline(rule.due)}."]
+  if lateness(date, today, is_sure) is some(warning) { notes.push(warning) }
+  if caveat(item.due, words) is some(note) { notes.push(note) }
+  notes += words.needs(item.open_questions())
 
-  @listed(rule, section, date, notes)
+  on_the_list(rule, section, date, notes, words)
 }
 
-// An employer isn't surely late while the duty may not apply, or its date may move or not bind.
-fn lateness(date: Date?, today: Date, is_sure: Bool) -> Text? {
-  if (try date) >= today { return none }
-  if is_sure { "OVERDUE." } else { "This date has passed." }
-}
-
-fn Page.listed(self, rule: Rule, section: Section, date: Date?, notes: [Text]) -> Entry {
-  proved require section != :left_off
-  claim result.shows(rule, section, date, @law) and result.says_overdue() == notes.has("OVERDUE.")
-
-  day = date.map(known => with_weekday(known)) else "(no date)     "
-  Entry { section, date, lines: @with_source("{section.mark} {day}  {rule.title}", notes, rule) }
-}
-
-fn Page.left_off(self, rule: Rule, notes: [Text]) -> Entry {
-  claim result.shows(rule, :left_off, none, @law) and result.says_overdue() == notes.has("OVERDUE.")
-
-  section = Section.left_off
-  Entry { section, date: none, lines: @with_source("{section.mark} {rule.title}", notes, rule) }
-}
-
-fn Page.with_source(self, headline: Str, notes: [Text], rule: Rule) -> List<Text> {
-  claim result.size == notes.size + 2 and result[0] == headline
-  claim every at, note in notes { result[at + 1] == "    {note}" }
-  claim is_source_of(result[notes.size + 1], rule, @law)
-
-  var lines: List<Text> = [headline]
-  lines += notes.map(note => "    {note}")
-  lines.push("    Source: {@law.issuer(rule.id).name}, {rule.source} ({rule.id})")
-  lines
-}
-
-// Another day may have other versions and definitions, so this speaks only for one.
-fn Page.reasons(self, questions: Set<Id>, day: Str) -> List<Text> {
-  if questions.is_empty() { return ["Its condition can't be met on {day}."] }
-  questions.map(id => "You answered: {@law.questions[id].text} {@job.facts.answers[id].in_words()}")
-}
-
-fn Page.needs(self, questions: Set<Id>) -> List<Text> {
-  questions.map(id => "Needs an answer: {@law.questions[id].text}")
-}
-
-fn Page.replacement(self, id: Id) -> Text { "Replaced by {@title(id)} ({id})." }
-
-// Such as "5 business days before the start date".
-fn Page.deadline(self, deadline: Deadline) -> Text {
-  event: Text = match deadline.from {
-    :start => "the start date"
-    :step(id) => @title(id)
-    :answer(id) => "the date that answers \"{@law.questions[id].text}\""
-  }
-
-  if distance(deadline.plus) is some(words) { return "{words} {event}" }
-  if deadline.from is :step(_) { "on the same day as {event}" } else { "on {event}" }
-}
-
-// Such as "5 business days before", or none for the same day.
-fn distance(offset: Offset) -> Text? {
-  (count, unit) = match offset {
-    :days(days) => (days, "day")
-    :business_days(days) => (days, "business day")
-  }
-
-  if count == 0 { return none }
-  "{count.abs().with_noun(unit)} {if count < 0 { "before" } else { "after" }}"
-}
-
-fn Page.caveat(self, due: Due) -> Text? {
+fn caveat(due: Due, words: Wording) -> Text? {
   match due {
     :on(_, none) | :awaits(_) => none
-    :on(_, some(step)) => "This moves unless you do {@title(step)} on its due date."
-    :undated(obstacle) => @obstacle(obstacle)
+    :on(_, some(step)) => "This moves unless you do {words.title(step)} on its due date."
+    :undated(obstacle) => words.obstacle(obstacle)
   }
 }
 
-fn Page.obstacle(self, obstacle: Obstacle) -> Text {
-  match obstacle {
-    :step_not_required(step) =>
-      "{@title(step)} isn't required on the start date, so ask the authority for a date."
-    :outside_calendar(rule) => "{@law.issuer(rule).name} hasn't listed its holidays for those days."
-    :out_of_range => "That's outside the years 0 to 9999."
+fn on_the_list(rule: Rule, section: Section, date: Date?, notes: [Text], words: Wording) -> Entry {
+  proved require section != :left_off
+  claim result.shows(rule, section, date, words.law)
+    and result.says_overdue() == notes.has("OVERDUE.")
+
+  day = date.map(known => with_weekday(known)) else "(no date)     "
+  Entry {
+    section,
+    date,
+    lines: words.with_source("{section.mark} {day}  {rule.title}", notes, rule),
   }
 }
 
-fn Page.title(self, rule: Id) -> Text { "\"{@titles[rule]}\"" }
+fn left_off(rule: Rule, notes: [Text], words: Wording) -> Entry {
+  claim result.shows(rule, :left_off, none, words.law)
+    and result.says_overdue() == notes.has("OVERDUE.")
+
+  section = Section.left_off
+  Entry {
+    section,
+    date: none,
+    lines: words.with_source("{section.mark} {rule.title}", notes, rule),
+  }
+}
 
 fn question_lines(number: Int, listed: ListedQuestion) -> List<Text> {
   claim result.size == if listed.urgency is none { 3 } else { 4 }
@@ -383,10 +309,4 @@ fn question_lines(number: Int, listed: ListedQuestion) -> List<Text> {
 
 fn how_to_answer(question: Question) -> Text {
   "    Answer \"{question.id}\" with {question.kind.hint()}."
-}
-
-fn with_weekday(date: Date) -> Text {
-  claim result.bytes == day_text(date)
-
-  "{Weekday.of(date).short_name} {date}"
 }

@@ -5,7 +5,7 @@ import ./helpers {
 }
 import ./questions { Answer }
 import ./ranking { rank_questions }
-import ./records { Event }
+import ./records { Event, Offset }
 import ./samples { Sketches, job_of, law_of }
 
 fn page_of(rules: [Rule], job: Job = job_with()) -> Text {

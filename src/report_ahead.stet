@@ -88,55 +88,50 @@ fn change_lines(change: Change, law: Law, job: Job, today: Date) -> List<Text> {
     result[1].bytes.starts_with("    Due ".bytes + day_text(date))
   }
 
-  page = Page { law, job, today, titles: titles_for(change, law) }
+  words = Wording.for_change(law, job, change.day)
   headline = "{with_weekday(change.day)}  {change.kind.label}  {change.rule.title}"
   var notes = List<Text>()
-  if change.deadline is some(deadline) { notes += page.deadline_notes(deadline, change) }
-  notes += page.explanation(change)
+  if change.deadline is some(deadline) { notes += deadline_notes(deadline, change, words, today) }
+  notes += explanation(change, words)
   if change.done is some(day) { notes.push("Done on {with_weekday(day)}.") }
-  notes += page.needs(change.open_questions())
+  notes += words.needs(change.open_questions())
 
-  page.with_source(headline, notes, change.rule)
+  words.with_source(headline, notes, change.rule)
 }
 
-// The titles that the rules which an entry may name have on its day.
-fn titles_for(change: Change, law: Law) -> Map<Id, Text> {
-  var named = List<Id>()
-  if change.deadline is not none and change.rule.due.from is :step(id) { named.push(id) }
-  if change.status is some(:replaced(id)) { named.push(id) }
-  Map.of(named, id => (id, law.version_on(change.day, id).title))
-}
-
-fn Page.deadline_notes(self, deadline: LaterDue, change: Change) -> List<Text> {
+fn deadline_notes(deadline: LaterDue, change: Change, words: Wording, today: Date) -> List<Text> {
   proved require change.deadline == deadline
-  claim result.has("OVERDUE.") == is_late(change, @today)
+  claim result.has("OVERDUE.") == is_late(change, today)
   claim if deadline.day() is :on(date, _) {
     result[0].bytes.starts_with("Due ".bytes + day_text(date))
   }
 
   due = change.rule.due
   var notes: List<Text> = match deadline {
-    :on(date, basis) => ["Due {with_weekday(date)}, {@counting(due, basis)}."]
+    :on(date, basis) => ["Due {with_weekday(date)}, {counting(due, basis, words)}."]
     :postponed(date) => ["Due {with_weekday(date)}, on the day it begins."]
-    :undated(obstacle, basis) => ["Due {@counting(due, basis)}.", @obstacle(obstacle)]
-    :awaits(_) => [open_ended(@deadline(due))]
-    :after_unfinished(step, _) => [
-      open_ended(@deadline(due)),
-      "It has no date until {@title(step)} ({step}) is surely finished.",
-    ]
+    :undated(obstacle, basis) => ["Due {counting(due, basis, words)}.", words.obstacle(obstacle)]
+    :awaits(_) => [open_ended(words.deadline(due))]
+    :after_unfinished(step, _) => {
+      title = words.title(step)
+      [
+        open_ended(relative_to(title, due)),
+        "It has no date until {title} ({step}) is surely finished.",
+      ]
+    }
   }
 
   is_sure = change.kind is :begins | :begins_at_latest
-  if lateness(deadline.date(), @today, is_sure) is some(warning) { notes.push(warning) }
+  if lateness(deadline.date(), today, is_sure) is some(warning) { notes.push(warning) }
 
   notes
 }
 
-fn Page.counting(self, due: Deadline, basis: Basis) -> Text {
+fn counting(due: Deadline, basis: Basis, words: Wording) -> Text {
   match basis {
-    :event => @deadline(due)
-    :change => if distance(due.plus) is some(words) {
-      "{words} it begins"
+    :event => words.deadline(due)
+    :change => if distance(due.plus) is some(gap) {
+      "{gap} it begins"
     } else {
       "on the day it begins"
     }
@@ -144,11 +139,11 @@ fn Page.counting(self, due: Deadline, basis: Basis) -> Text {
 }
 
 // For a deadline whose event has no day yet.
-fn open_ended(words: Str) -> Text {
-  "Due {words}, or counting from the day it begins if that's later."
+fn open_ended(deadline: Str) -> Text {
+  "Due {deadline}, or counting from the day it begins if that's later."
 }
 
-fn Page.explanation(self, change: Change) -> List<Text> {
+fn explanation(change: Change, words: Wording) -> List<Text> {
   match change.kind {
     :begins | :may_begin | :may_end => []
     :begins_at_latest => ["It may have begun sooner."]
@@ -157,8 +152,8 @@ fn Page.explanation(self, change: Change) -> List<Text> {
     ]
     :ends => match change.status {
       none => ["It's no longer in force."]
-      some(:ruled_out(questions)) => @reasons(questions, "this day")
-      some(:replaced(id)) => [@replacement(id)]
+      some(:ruled_out(questions)) => words.reasons(questions)
+      some(:replaced(id)) => [words.replacement(id)]
       some(:applies | :awaits(_)) => panic("a duty that ends is left off")
     }
   }
