@@ -4,8 +4,10 @@ import ./calendar { Calendar, Period }
 import ./conditions { Condition, Definition, Facts, always }
 import ./ids { Id }
 import ./job { Job }
+import ./law { Law }
 import ./questions { Answer, Kind, Question, Range }
 import ./records { Deadline, Event, Offset, Rule, Rulebook }
+import ./report { render }
 
 pub fn date(text: Str) -> Date { Date.parse(text) else panic("{text} isn't a date") }
 
@@ -104,4 +106,9 @@ pub fn facts(more: [(Str, Answer)] = []) -> Facts {
 // A job with those facts, and with each of these steps done on its day.
 pub fn job_with(answers: [(Str, Answer)] = [], done: [(Str, Date)] = []) -> Job {
   Job { facts: facts(answers), done: Map.of(done, ((name, when)) => (id(name), when)) }
+}
+
+// The checklist, as it reads on the start date.
+pub fn page_of(rules: [Rule], job: Job = job_with()) -> Text {
+  render("1 Mill Lane", Law.on(start, books(rules)), job, today: start)
 }

@@ -12,6 +12,7 @@ import ./flaws { Flaw }
 import ./job { Job, JobFile }
 import ./law { Law, is_law_on }
 import ./report
+import ./report_changes { render_changes }
 import ./services { Services }
 import ./span { Span }
 
@@ -65,25 +66,21 @@ fn changes_section(law: Law, job: Job, span: Span, today: Date) -> Text {
     if changes.size == 0 {
       result == ""
     } else {
-      result == report.render_changes(:since_start, changes, law, job, today)
+      result == render_changes(:since_start, changes, law, job, today)
     }
   }
 
   claim if succeeds and span is :through(last) {
-    result == report.render_changes(:ahead, find_changes(law, job, last), law, job, today)
+    result == render_changes(:ahead, find_changes(law, job, last), law, job, today)
   }
 
   match span {
     :start_only => ""
     :since_start(last) => {
       changes = find_changes(law, job, last)
-      if changes.is_empty() {
-        ""
-      } else {
-        report.render_changes(:since_start, changes, law, job, today)
-      }
+      if changes.is_empty() { "" } else { render_changes(:since_start, changes, law, job, today) }
     }
-    :through(last) => report.render_changes(:ahead, find_changes(law, job, last), law, job, today)
+    :through(last) => render_changes(:ahead, find_changes(law, job, last), law, job, today)
   }
 }
 

@@ -1,23 +1,18 @@
 // The checklist as the employer reads it.
-part report_ahead
-
 import time { Date }
-import ./changes { Change, standing }
 import ./checklist { Item, assemble, is_item_for }
 import ./conditions { asks_age }
-import ./deadlines { Basis, Due, LaterDue }
+import ./deadlines { Due }
 import ./duties { truth_of_duty }
 import ./ids { Id }
 import ./job { Job }
 import ./law { Law }
 import ./questions { Answer, Question }
-import ./ranking { waiting_for, waiting_items }
-import ./records { Deadline, Rule }
+import ./records { Rule }
+import ./report_questions { question_section }
 import ./schedule { deadline_of }
-import ./urgency { ListedQuestion, list_questions }
-import ./wording {
-  Wording, as_text, day_text, distance, is_source_of, lateness, relative_to, with_weekday,
-}
+import ./urgency { list_questions }
+import ./wording { Wording, as_text, day_text, is_source_of, lateness, with_weekday }
 
 table Section | heading: Str                    | mark: Str {
   to_do       | "TO DO"                         | "[ ]"
@@ -206,20 +201,6 @@ fn section_lines(entries: [Entry], section: Section) -> List<Text> {
   title + listed.flat_map(entry => entry.lines)
 }
 
-fn question_section(questions: [ListedQuestion]) -> List<Text> {
-  claim result.size >= 2 and (result[1] == "No questions are open.") == (questions.size == 0)
-  claim result[2..]
-    == range_list(0, questions.size).flat_map(at => question_lines(at + 1, questions[at]))
-
-  var lines: List<Text> = [
-    "",
-    if questions.is_empty() { "No questions are open." } else { "QUESTIONS, MOST USEFUL FIRST" },
-  ]
-  for at, listed in questions { lines += question_lines(at + 1, listed) }
-
-  lines
-}
-
 fn entry_for(item: Item, words: Wording, today: Date) -> Entry {
   proved require is_item_for(item, words.law, words.job)
   claim result.is_for(item.rule, words.law, words.job, today)
@@ -275,38 +256,4 @@ fn left_off(rule: Rule, notes: [Text], words: Wording) -> Entry {
     date: none,
     lines: words.with_source("{section.mark} {rule.title}", notes, rule),
   }
-}
-
-fn question_lines(number: Int, listed: ListedQuestion) -> List<Text> {
-  claim result.size == if listed.urgency is none { 3 } else { 4 }
-  claim result[0].ends_with(listed.open.question.text)
-  claim if listed.urgency is some(entry) {
-    result[1].bytes
-      == "    Urgent: \"{entry.title}\" may be due ".bytes + day_text(entry.date) + ['.']
-  }
-
-  claim if listed.urgency is none {
-    every line in result[1..] { not line.starts_with("    Urgent") }
-  }
-
-  open = listed.open
-  waiting = "{open.waiting.with_noun("item")} waiting for it"
-  effect = if open.most == 0 {
-    "Needs other answers too, to settle the {waiting}."
-  } else if open.fewest == open.most {
-    "Settles {open.most} of the {waiting}."
-  } else {
-    "Settles {open.fewest} to {open.most} of the {waiting}, depending on the answer."
-  }
-
-  var lines: List<Text> = ["{"{number}.".pad_end(3)} {open.question.text}"]
-  if listed.urgency is some(entry) {
-    lines.push("    Urgent: \"{entry.title}\" may be due {with_weekday(entry.date)}.")
-  }
-
-  lines + ["    {effect}", how_to_answer(open.question)]
-}
-
-fn how_to_answer(question: Question) -> Text {
-  "    Answer \"{question.id}\" with {question.kind.hint()}."
 }

@@ -1,5 +1,17 @@
 // The changes after the start date, as the employer reads them.
-part of report
+import time { Date }
+import ./changes { Change, standing }
+import ./deadlines { Basis, LaterDue }
+import ./ids { Id }
+import ./job { Job }
+import ./law { Law }
+import ./questions { Question }
+import ./ranking { waiting_for, waiting_items }
+import ./records { Deadline }
+import ./report_questions { later_section }
+import ./wording {
+  Wording, as_text, day_text, distance, is_source_of, lateness, relative_to, with_weekday,
+}
 
 pub table Heading | words: Str {
   ahead           | "CHANGES AHEAD"
@@ -67,17 +79,6 @@ fn questions_for_later(changes: [Change], law: Law, job: Job) -> List<Question> 
 
   ranked = waiting_items(law, job)
   law.questions.values().filter(question => needed.has(question.id) and not ranked.has(question.id))
-}
-
-fn later_section(questions: [Question]) -> List<Text> {
-  claim result.size == if questions.size == 0 { 0 } else { 2 + 2 * questions.size }
-  claim every at, question in questions { result[2 + 2 * at].ends_with(question.text) }
-
-  if questions.is_empty() { return [] }
-  var lines: List<Text> = ["", "QUESTIONS FOR LATER"]
-  for question in questions { lines += ["-   {question.text}", how_to_answer(question)] }
-
-  lines
 }
 
 fn change_lines(change: Change, law: Law, job: Job, today: Date) -> List<Text> {
