@@ -1,16 +1,14 @@
 // The checklist as the employer reads it.
 import time { Date }
 import ./checklist { Item, assemble, is_item_for }
-import ./conditions { asks_age }
 import ./deadlines { Due }
 import ./duties { truth_of_duty }
-import ./ids { Id }
 import ./job { Job }
 import ./law { Law }
-import ./questions { Answer, Question }
 import ./records { Rule }
 import ./report_questions { question_section }
 import ./schedule { deadline_of }
+import ./suspect_dates { date_warnings }
 import ./urgency { list_questions }
 import ./wording { Wording, as_text, day_text, is_source_of, lateness, with_weekday }
 
@@ -102,16 +100,6 @@ spec fn section_of(entries: [Entry], section: Section) -> [Text] {
   ["", "{section.heading} ({listed.size})"] + listed.flat_map(entry => entry.lines)
 }
 
-// The answer is after the start date, and some record, in force or not, asks how long ago it was.
-spec fn is_suspect(question: Id, law: Law, job: Job) -> Bool {
-  job.facts.answers.get(question) is some(:date(date))
-    and time.epoch_day(date) > time.epoch_day(job.facts.start)
-    and any book in law.books {
-      (any rule in book.rules { asks_age(rule.when, question) })
-        or any definition in book.definitions { asks_age(definition.means, question) }
-    }
-}
-
 // ## Writing it
 
 pub fn render(address: Str, law: Law, job: Job, today: Date) -> Text {
@@ -121,6 +109,7 @@ pub fn render(address: Str, law: Law, job: Job, today: Date) -> Text {
     result == as_text(lines)
       and lines
         == heading(address, law, job, today)
+          + date_warnings(law, job)
           + Section.all.flat_map(section => section_of(listed, section))
           + question_section(list_questions(law, job, today))
   }
@@ -128,6 +117,7 @@ pub fn render(address: Str, law: Law, job: Job, today: Date) -> Text {
   entries = by_date(entries_for(law, job, today))
   as_text(
     heading(address, law, job, today)
+      + date_warnings(law, job)
       + Section.all.flat_map(section => section_lines(entries, section))
       + question_section(list_questions(law, job, today))
   )
@@ -156,40 +146,14 @@ fn by_date(take entries: List<Entry>) -> List<Entry> {
 }
 
 fn heading(address: Str, law: Law, job: Job, today: Date) -> List<Text> {
-  // It ends with one warning for each answer that's suspect, and none for any other.
-  spec suspects = law.questions.values().filter(question => is_suspect(question.id, law, job))
-  claim result.size == 4 + suspects.size and every at, question in suspects {
-    job.facts.answers.get(question.id) is some(:date(date))
-      and result[4 + at].bytes
-        == "Check this: {question.text} ".bytes
-          + time.date_text(date)
-          + " is after the start date.".bytes
-  }
+  claim result.size == 4
 
-  var lines: List<Text> = [
+  [
     "First hire checklist, as of {with_weekday(today)}",
     "Workplace:  {address}",
     "Start date: {with_weekday(job.facts.start)}",
     "Rules from: {law.books.map(book => book.name).join("; ")}",
   ]
-  questions = law.questions.values().filter(question => needs_checking(question.id, law, job))
-  lines + questions.map(question => warning(question, job.facts.answers[question.id]))
-}
-
-// The records don't say which dates are births, so one that's in the future can't be refused.
-fn needs_checking(question: Id, law: Law, job: Job) -> Bool {
-  claim result == is_suspect(question, law, job)
-
-  job.facts.answers.get(question) is some(:date(date))
-    and date > job.facts.start
-    and law.books.any(
-      book => book.rules.any(rule => rule.when.counts_years_since(question))
-        or book.definitions.any(definition => definition.means.counts_years_since(question))
-    )
-}
-
-fn warning(question: Question, answer: Answer) -> Text {
-  "Check this: {question.text} {answer.in_words()} is after the start date."
 }
 
 fn section_lines(entries: [Entry], section: Section) -> List<Text> {
