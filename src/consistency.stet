@@ -73,7 +73,7 @@ pub spec fn defines_by(definitions: [Definition], id: Id, other: Id) -> Bool {
 }
 
 // The step counts from the other, or is replaced by it.
-pub spec fn follows(rules: [Rule], id: Id, other: Id) -> Bool {
+pub spec fn step_depends_on(rules: [Rule], id: Id, other: Id) -> Bool {
   any rule in rules {
     (rule.id == id and rule.due.from == :step(other))
       or (rule.id == other and rule.replaces.has(id))
@@ -83,5 +83,5 @@ pub spec fn follows(rules: [Rule], id: Id, other: Id) -> Bool {
 pub spec fn Records.have_circle(self, circle: [Id]) -> Bool {
   circle.size > 0
     and ((every at, id in circle { defines_by(@definitions, id, circle[(at + 1) % circle.size]) })
-      or every at, id in circle { follows(@rules, id, circle[(at + 1) % circle.size]) })
+      or every at, id in circle { step_depends_on(@rules, id, circle[(at + 1) % circle.size]) })
 }

@@ -2,7 +2,7 @@
 import time { Date }
 import ./calendar { is_during }
 import ./conditions { Condition, Definition }
-import ./consistency { Records, defines_by, follows, records_on }
+import ./consistency { Records, defines_by, step_depends_on, records_on }
 import ./flaws { Scope, check_ownership, check_unique, in_order, owns_its_records }
 import ./ids { Id }
 import ./questions { Question }
@@ -296,7 +296,7 @@ fn ordered_steps(rules: [Rule], scope: Scope) -> List<Step> {
   claim if fails flaw {
     flaw is :circular(circle)
       and circle.size > 0
-      and every at, id in circle { follows(rules, id, circle[(at + 1) % circle.size]) }
+      and every at, id in circle { step_depends_on(rules, id, circle[(at + 1) % circle.size]) }
   }
 
   var needs = List<(Id, Id)>()

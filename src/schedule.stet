@@ -223,6 +223,9 @@ pub spec fn projected(rule: Rule, event: Day, law: Law, facts: Facts) -> Day {
 pub spec fn day_of_replacement(replacers: [Rule], law: Law, job: Job, steps: [Step]) -> Day? {
   decreases (steps.size, replacers.size)
 
+  claim (result is none)
+    == every other in replacers { truth_of(other.when, job.facts, law.definitions) == :no }
+
   last = replacers.last() else return none
   others = day_of_replacement(replacers[..replacers.size - 1], law, job, steps)
   match truth_of(last.when, job.facts, law.definitions) {

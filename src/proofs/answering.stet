@@ -36,8 +36,6 @@ proof fn truths_stay(law: Law, job: Job, later: Job) {
 
 proof fn when_replacement_is_pending(replacers: [Rule], law: Law, job: Job, steps: [Step]) {
   spec day = day_of_replacement(replacers, law, job, steps)
-  claim (day is none)
-    == every other in replacers { truth_of(other.when, job.facts, law.definitions) == :no }
   claim (day is some(:pending)) == any other in replacers { holds_up(other, law, job, steps) }
 
   if replacers.size > 0 {
@@ -229,7 +227,15 @@ proof fn sure_finishes_are_possible(id: Id, limit: Date, law: Law, job: Job, ste
   }
 }
 
-spec fn keeps_finish(id: Id, limit: Date, law: Law, job: Job, later: Job, steps: [Step]) -> Bool {
+// The answers in `later` change nothing about whether the step was finished before `limit`.
+spec fn keeps_finish_after_answers(
+  id: Id,
+  limit: Date,
+  law: Law,
+  job: Job,
+  later: Job,
+  steps: [Step],
+) -> Bool {
   may_finish_before(id, limit, law, later, steps) == may_finish_before(id, limit, law, job, steps)
     and is_before(finish_of(id, law, later, steps), limit)
       == is_before(finish_of(id, law, job, steps), limit)
@@ -244,7 +250,7 @@ proof fn finish_stays(id: Id, limit: Date, law: Law, job: Job, later: Job, steps
   }
 
   decreases steps.size
-  claim keeps_finish(id, limit, law, job, later, steps)
+  claim keeps_finish_after_answers(id, limit, law, job, later, steps)
 
   if steps.last() is some(step) {
     earlier = steps[..steps.size - 1]

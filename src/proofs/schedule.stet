@@ -16,8 +16,6 @@ spec fn is_grounded(event: Event, law: Law, job: Job, steps: [Step]) -> Bool {
 
 proof fn replacement_is_a_replacers_day(replacers: [Rule], law: Law, job: Job, steps: [Step]) {
   spec day = day_of_replacement(replacers, law, job, steps)
-  claim (day is none)
-    == every other in replacers { truth_of(other.when, job.facts, law.definitions) == :no }
   claim if day is some(:on(_, _)) {
     any other in replacers {
       truth_of(other.when, job.facts, law.definitions) == :yes
@@ -51,7 +49,14 @@ proof fn days_are_grounded(event: Event, law: Law, job: Job, steps: [Step]) {
 }
 
 // `later` has lost no finish, and can't have one before `since` that `job` couldn't.
-spec fn keeps_finish(id: Id, since: Date, law: Law, job: Job, later: Job, steps: [Step]) -> Bool {
+spec fn keeps_finish_after_steps(
+  id: Id,
+  since: Date,
+  law: Law,
+  job: Job,
+  later: Job,
+  steps: [Step],
+) -> Bool {
   is_no_later(finish_of(id, law, later, steps), finish_of(id, law, job, steps))
     and may_finish_before(id, since, law, later, steps)
       == may_finish_before(id, since, law, job, steps)
@@ -70,12 +75,14 @@ proof fn finishes_outlast_later_steps(
 ) {
   require adds_steps_since(later, job, since)
   decreases steps.size
-  claim keeps_finish(id, since, law, job, later, steps)
+  claim keeps_finish_after_steps(id, since, law, job, later, steps)
 
   if steps.size > 0 {
     earlier = steps[..steps.size - 1]
     finishes_outlast_later_steps(id, since, law, job, later, earlier)
-    prove every other in law.rules { keeps_finish(other.id, since, law, job, later, earlier) } by {
+    prove every other in law.rules {
+      keeps_finish_after_steps(other.id, since, law, job, later, earlier)
+    } by {
       finishes_outlast_later_steps(other.id, since, law, job, later, earlier)
     }
   }
