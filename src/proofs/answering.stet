@@ -364,10 +364,6 @@ proof fn day_stays(event: Event, law: Law, job: Job, later: Job, steps: [Step]) 
     other_answers_finish_nothing(id, law, job, later, steps)
     if step.id != id {
       day_stays(event, law, job, later, earlier)
-      prove every question: Id {
-        day_waits_for(event, question, law, job, steps)
-          == day_waits_for(event, question, law, job, earlier)
-      }
     } else {
       pending_days_ask(event, law, job, steps)
       if every question: Id {
@@ -387,7 +383,6 @@ proof fn day_stays(event: Event, law: Law, job: Job, later: Job, steps: [Step]) 
         }
 
         same_replacement(replacers, law, job, later, earlier)
-        when_replacement_is_pending(replacers, law, job, earlier)
         if step.rule is some(rule) {
           truth_stays(rule.when, law.definitions, job, later)
           day_stays(rule.due.from, law, job, later, earlier)
