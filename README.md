@@ -1,12 +1,13 @@
 # First Hire Checklist
 
-Lists an employer's duties for a new job. It finds the areas that cover the workplace, fetches the
-national and local rules, and works out which apply on the start date, which await an answer and
-when each is due. Then it ranks the open questions by how many items they could settle, and says
-which of them can't wait.
+This command tells someone who is hiring their first employee which registrations and notices are
+needed, and when each is due. You describe the job, and it fetches the rules for your workplace from
+a national and a local government service. It prints a dated checklist with sources, and then the
+questions that would settle the most items. The rules in this project are invented.
 
 ## Running it
-The demo starts stand-ins for the two services, with invented rules:
+You need Stet and Python 3. From the top of the project, these commands build the program and run it
+for a bakery, against stand-ins for the two services:
 
     stet build
     python3 demo/services.py tmp/main demo/bakery.json --today 2027-02-15
@@ -30,27 +31,34 @@ Here is part of what it prints:
         Settles 1 to 2 of the 2 items waiting for it, depending on the answer.
         Answer "national/birth-date" with a date, as "YYYY-MM-DD".
 
-To use other services, which [API.md](API.md) describes, set `NATIONAL_URL` and `LOCAL_URL` and run
-the program by itself. They're sent the address, and none of your answers.
+`[ ]` marks a duty that applies, `[?]` one that awaits an answer, `[x]` one that's done and `[-]`
+one that's left off. An item is settled once it's left off or done, or it applies and its date needs
+no more answers. A duty is OVERDUE if it surely applies, isn't done, and has a date before today
+that supposes no unfinished step. Today is `--today`, or else this computer's date.
 
+### Your own job
 The job is a JSON file, or `-` for standard input. Begin with just the address and the start date.
 Add answers as you're asked for them, and steps as you finish them, and run it again:
 
+    python3 demo/services.py tmp/main - --today 2027-02-15 <<'END'
     {
       "address": "12 Mill Lane, Millbrook",
       "start_date": "2027-03-01",
       "answers": {"national/trade": "bakery", "national/birth-date": "2009-03-01"},
       "done": {"national/register": "2027-02-12"}
     }
+    END
 
-A date that's after the start date gets a warning at the top of the page, if any fetched rule or
-definition asks how many years ago it was. It's still used as you gave it, since the records don't
-say which dates are births. Other mistyped dates aren't caught.
+If a date that you give is after the start date, and any fetched rule or definition asks how many
+years ago it was, the page has a "Check this:" warning at the top. The date is still used as you
+gave it, since the records don't say which dates are births. Other mistyped dates aren't caught.
 
-    Check this: When was the worker born? 2090-05-05 is after the start date.
+To use other services, which [API.md](API.md) describes, set `NATIONAL_URL` and `LOCAL_URL` and run
+`tmp/main` by itself. They're sent the address, and none of your answers.
 
-It exits with 0 for a checklist, 1 for a mistake in the job, 2 for a wrong option or setting, 3 if a
-service fails or can't be understood, 4 if the rules are inconsistent, and 5 if output was lost.
+The program exits with 0 for a checklist, 1 for a mistake in the job, 2 for a wrong option or
+setting, 3 if a service fails or can't be understood, 4 if the rules are inconsistent, and 5 if
+output was lost.
 
 ## Urgent questions
 A question is urgent if an entry on the checklist needs its answer, and shows a date that has passed
@@ -64,7 +72,7 @@ or is at most 7 days after today. It names the earliest such entry. With `--toda
 Urgent questions move ahead of the others, soonest first. But the first question is always one that
 could settle the most items, so the most urgent one may be second.
 
-## Looking ahead
+## Changes after the start date
 The checklist is for the start date. With `--through DATE`, which may be up to 2,000 days after it,
 the same page is followed by each day on which a duty BEGINS, MAY BEGIN, MAY END, ENDS or has a NEW
 DEADLINE. Each day is judged with your same answers, by that day's rules, definitions, replacements
@@ -88,6 +96,7 @@ inconsistent on any day through DATE, there's no page, and the message names the
 already hired. We count it from its event, or from the day of the change if that's later. If it
 comes out before that day, it's due on that day. A step counts from its first finish, judged by that
 day's rules, and until it's surely finished there's no date. A duty's end cancels no deadline.
+A change is OVERDUE if it BEGINS, isn't done and was due before today.
 
 **So is a NEW DEADLINE.** It's listed when an unfinished duty applies or may apply as it did the day
 before, and its new version counts from another event or by another offset. We work it out as above,
@@ -99,8 +108,8 @@ that deadline and that advice too.
 - Near either end of an authority's calendar, a duty may have no date, and then it's never OVERDUE.
   An entry with no date makes no question urgent.
 - A change that counts from a ruled-out step has no date until that step is finished.
-- A finished replacement stops counting when it lapses, so the duty that it replaced can begin again.
-  A misspelled `replaces` has no effect and gets no warning, so both duties are listed.
+- A finished replacement stops counting when it lapses, so the duty it replaced can begin again.
+- A misspelled `replaces` has no effect and gets no warning, so both duties are listed.
 - A rule that's out of force is cited on the checklist by its first published version.
 - Changes stop 2,000 days after the start, and the page doesn't say so.
 
@@ -116,111 +125,70 @@ The demo takes no noticeable time. Large rulebooks can be slow in two ways.
   for 500 rules that each name 200 of 1,000 trade codes, with changes on 250 days.
 
 ## What's proved
-These hold for every run that prints a checklist. It isn't proved that a run can't panic, but one
-that does prints nothing. The proofs begin with the job and the rulebooks as they were read. Reading
-them, down to a number's digits, and sending the right address are only tested.
+The compiler proves these for every run that prints a checklist. The proofs begin with the job and
+the rulebooks as they were read. A run could still crash, but then it prints nothing.
 
-**Duties**
-- Every fetched rule that's in force on the start date is judged, by definitions in force that day.
-- However the open questions are answered, a duty that's left off isn't owed, and one that's said
-  to apply is. What a limit, a choice, an age and a period mean is stated apart from the code.
-- A rule is replaced only by one in force that names it, and whose own condition is met.
-- A duty awaits an answer only if the known facts leave its condition open, or that of a rule that
-  would replace it. Each part of a condition is judged alone.
+**Duties.** Every fetched rule that's in force is judged, by the definitions of that day. However
+you answer the open questions, a duty that's left off isn't owed, and one that's said to apply is. A
+rule is replaced only by one that names it. A duty awaits an answer only if the known facts leave it
+open, with each part of a condition judged alone, so "x or not x" waits for x.
 
-**Dates**
-- A count of business days skips exactly the weekends and holidays of the rulebook that has the
-  rule. It gives no date only if that calendar doesn't cover the days.
-- A deadline after a finished step counts from the first day on which that step, or a rule that
-  surely replaces it, was done. If something that may count was done earlier, it awaits the
-  questions that decide that. After an unfinished step, it counts from the earliest of the rules
-  that replace it, or else from its own deadline. src/schedule.stet has the whole rule.
-- Once a deadline counts from a finished step, recording other steps as done on the same day or
-  later never moves it.
-- If a date supposes that a step is done on time, that step surely applies and isn't done yet.
-- Answering an open question never moves a date on the checklist, or changes whether a decided duty
-  applies. It may still rule out a duty that was in doubt.
+**Dates.** Business days skip exactly the issuer's weekends and holidays. A deadline after another
+step counts from that step or its replacement, as [NOTES.md](NOTES.md) describes. Answering a
+question never moves a date on the checklist. Once a date counts from a finished step, steps that
+are done on the same day or later never move it.
 
-**Questions**
-- An item on the checklist is settled once it's left off or done, or it applies and its date needs
-  no more answers. Until then it waits for at least one question, and never for one that's been
-  answered. No answers to other questions could settle it.
-- The questions listed are exactly the published ones that some item waits for, each once.
-- Each one's counts are the fewest and the most items that any acceptable answer settles. Printing
-  the counts is only tested.
-- A question is marked urgent exactly if an entry on the checklist needs its answer and is dated no
-  later than 7 days after today. Its line has the title and date of the earliest such entry, or in a
-  tie of the one that comes first in the rulebooks.
-- No question could settle more items than the first one. If several could settle as many, the most
-  urgent of them is first.
-- After the first question come the urgent ones, soonest first, and then the rest. Where urgency is
-  equal, one that could settle more items goes first.
+**Questions.** You're asked just the questions that some item waits for, each once, and never one
+that you've answered. The counts of what each could settle are right, and no question could settle
+more than the first. Questions are marked urgent and put in order as described above.
 
-**The page**
-- Each published rule has one entry, under the right section, with its title, date and source. A
-  section's entries are in order of date, and the questions are in the order given above.
-- An entry has the line OVERDUE exactly if the duty surely applies, isn't done, and has a date before
-  today that supposes no unfinished step. Today is `--today`, or else the date read from the clock.
-- An answer has a "Check this:" line exactly if it's a date after the start date, and a fetched rule
-  or definition, in force or not, asks how many years ago it was. Their order is only tested.
-- The page is for the job that was read and the rulebooks that were fetched. They include the
-  nation's, and one for each area that the local service named, or that one of those lies in.
-- No run fetches more than 100 local rulebooks, even one that prints nothing. A retry isn't counted.
-- The answers used are just those in the job, and a null is no answer.
+**The page.** It's for your job, under the rulebooks of the nation and of every area that the
+service named or that one of those lies in. No more than 100 local rulebooks are fetched. Each rule
+has one entry, in the right section and in order of date, with its title, date and source. OVERDUE
+and "Check this:" appear exactly as described above.
 
-**Changes**
-- Without `--through`, the changes are those through today, for 2,000 days at most. All that follows
-  holds with that day as DATE.
-- For every day through DATE, the checklist and the changes up to that day give exactly the duties
-  that apply, may apply and are ruled out, by the rules, definitions and ages of that day. Each
-  change is a real one, and they're in order of day, with no duty twice on a day.
-- Whenever a new version counts a duty's deadline from another event or by another offset, and the
-  duty isn't done and applies or may apply that day, it has a change that day with that deadline.
-  Zero days and zero business days are the same offset.
-- Any other change has a deadline exactly if it BEGINS or MAY BEGIN and isn't done.
-- However the open questions are answered, a duty that BEGINS is owed that day, and one that ENDS
-  isn't.
-- A change's due date, if it has one, follows "our reading" above, and is never before the
-  change's own day.
-- Answering an open question never moves the deadline of a change that stays on the same day. But an
-  answer may show that a duty begins on another day, with a sooner or a later deadline.
-- Each change has one entry, with its day, its kind, and the title and source of that day's version
-  if one is in force. It has the line OVERDUE exactly if it BEGINS, isn't done and was due before
-  today.
-- The questions for later are exactly those that a change needs and the numbered list lacks. Which
-  ones a change's deadline needs is only tested.
-- The checklist is printed first, and is the same whatever DATE is. That looking further never
-  alters an earlier entry is only tested.
+**Changes.** The days that are looked at are those described above. For each of them, the checklist
+and the changes so far say exactly which duties apply, may apply or are ruled out. No change or new
+deadline is missed or invented, and each has one entry, in order of day. Its date follows our
+reading, and is never before its own day. An answer never moves the date of a change that stays on
+the same day, though it may show that the duty begins on another. The questions for later are those
+that a change needs and the numbered list lacks.
 
-**Flawed records**
+**Flawed records.** Leaving aside circles, records are refused exactly if an id is repeated or isn't
+its publisher's, or a condition or a deadline refers to something that's missing or of the wrong
+kind. Records that aren't in force are checked only for their publisher. The day that's refused is
+the first with such a flaw.
 
-These leave out circles, which are records that depend on themselves. See the next two sections.
-- Records that could be read are refused exactly if they have a flaw: an id that's repeated or isn't
-  the publisher's, or a condition or a deadline that refers to something that's missing or to a
-  question of the wrong kind. Rules and definitions that aren't in force are checked only for their
-  publisher. An id in `replaces` isn't checked, so a misspelled one replaces nothing.
-- There's a page only if no day through DATE has a flaw. The day that's refused is the first that
-  has one.
-
-## What's checked on every run
-- Records are refused for a circle only if it's really there. A library finds it, and its answer is
-  checked.
-- A term or a step is worked out before it's used. The same library chooses the order, and a wrong
-  one would be a panic and not a wrong checklist.
+Two more rules are checked on every run, since a library puts the records in order. They're refused
+for a circle only if it's really there, and a term or a step is worked out before it's used.
 
 ## What's only tested
-- That every circle is found, and that the library's order always works.
-- That a date is said to move exactly when putting off the unfinished steps would move it.
-- That a valid job is accepted, and that one with an unknown question or step is refused. That a
-  refused entry is named.
-- That an address with up to 100 local areas is accepted.
-- The requests that are sent, and that no other area's rules are fetched. Retries, failures of the
-  services, exit codes, and reading the date from the clock in the local time zone.
-- The range of `--through`, the order of one day's changes and of the questions for later, which
-  version a lapsed rule is shown by, and that the message names the flawed day. An entry's notes
-  other than OVERDUE, such as what its deadline counts from, or to meet the sooner.
-- That of entries with the same date, the one that an urgent question names is first on the page.
-- That questions which tie in urgency and in every count keep their order in the rulebooks.
-- The page's other words: its first four lines, the names of sections and weekdays, why a duty is left
-  off, how a deadline is described, the warnings, which answers an entry says it needs, a
-  question's number, and the sentences that give its counts and say how to answer it.
+- Reading the job and the rulebooks is only tested, and so is accepting a valid job, or an address
+  with up to 100 areas, and refusing an unknown question or step.
+- So are the requests that are sent, retries, failures of the services, error messages, exit codes
+  and reading today's date from the clock.
+- Tests check that every circle is found, and that a date is said to move exactly when putting off
+  the unfinished steps would move it.
+- They check which answers a change's deadline needs, which version a lapsed rule is shown by, and
+  that looking at more days never alters an earlier change.
+- They check the order of one day's changes, of the warnings, of the questions for later, and of
+  entries or questions that tie.
+- The rest of the page's words are only tested. That includes its first four lines, why a duty is
+  left off, how a deadline is described, which answers an entry says it needs, the advice to meet
+  the sooner deadline, and the sentences that give a question's counts.
+
+## Working on it
+Run `stet prove --thorough`, and then `stet test --thorough --scripts`. [NOTES.md](NOTES.md) has the
+rules that must always hold, and the finer ones that aren't given here.
+
+| In src/ | What's there |
+|-|-|
+| main, span, job, services | The command, the days that it looks at, and its inputs |
+| records, law, conditions, duties | The published rules, and which of them apply on a day |
+| deadlines, calendar, finishes | When a duty or a change is due |
+| checklist, ranking, urgency | The items, and the order of the open questions |
+| changes | What a change is, what the changes have to say, and the search for them |
+| report, report_questions, report_changes, wording, suspect_dates | The page |
+| schedule, answering, consistency, proofs/ | Definitions and lemmas that only claims use |
+
+The scripts in test/ run the built program, by way of test/harness.py.
