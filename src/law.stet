@@ -153,9 +153,14 @@ pub fn Law.issuer(self, id: Id) -> read Rulebook {
 
 // The rule's version that's in force on a day, or else the last one that was, or else any.
 pub fn Law.version_on(self, day: Date, id: Id) -> Rule {
-  versions = @issuer(id).rules.filter(rule => rule.id == id)
-  versions.first_where(rule => rule.in_force.has(day))
-    else versions
+  var versions = List<Rule>()
+  for rule in @issuer(id).rules {
+    if rule.id != id { continue }
+    if rule.in_force.has(day) { return rule }
+    versions.push(rule)
+  }
+
+  versions
       .filter(rule => rule.in_force.through is some(last) and last < day)
       .max_by(rule => rule.in_force.through else day)
     else versions[0]
