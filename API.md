@@ -33,7 +33,7 @@ A condition is `{"all": […]}`, `{"any": […]}`, `{"not": …}`, `{"term": DEF
 | `"yes_no"` | `"yes"` |
 | `{"number": {"min": 0, "max": 168}}` | `{"at_least": 20}`, `{"at_most": 37.5}`. Numbers have up to 2 decimals |
 | `{"choice": ["bakery", "cafe"]}` | `{"one_of": ["bakery"]}` |
-| `"date"` | `{"years_ago_at_least": 18}`, as of the start date, or the day that's looked ahead to |
+| `"date"` | `{"years_ago_at_least": 18}`, as of the start date, or the later day that's being judged |
 
 ## Deadlines
 `due` is `{"from": EVENT, "plus": OFFSET}`. The event is `"start"`, `{"step": RULE}` or

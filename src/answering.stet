@@ -128,7 +128,7 @@ pub proof fn like_answers_settle_the_same(law: Law, first: Job, second: Job) {
   }
 }
 
-// This is why looking ahead can skip a day with the same records and ages as the one before.
+// This is why `find_changes` can skip a day with the same records and ages as the one before.
 pub proof fn like_jobs_have_the_same_duties(law: Law, first: Job, second: Job) {
   require look_the_same(first, second, law)
   claim every rule in law.rules {

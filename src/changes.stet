@@ -28,6 +28,7 @@ pub type Change {
 }
   claim kind_of(@was, standing(@status), is_redated: @deadline is not none) == @kind
 
+// A duty `begins_at_latest` if it was in doubt the day before, since it may have begun sooner.
 pub table ChangeKind        | label: Str     | has_deadline: Bool {
   begins                    | "BEGINS"       | true
   begins_at_latest          | "BEGINS"       | true

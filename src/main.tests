@@ -457,7 +457,7 @@ test "a checklist that can't be written is a failure" {
   })
 }
 
-// ## Looking ahead
+// ## Changes after the start date
 
 test "the changes follow the same page, after the same requests" {
   with_services(() => {
